@@ -26,10 +26,12 @@ pub fn Tree.turns_to_ripen(self, turn: Size) -> Size {
 
 pub type Forest { pub readonly canopy: Canopy, pub readonly trees: List<Tree> }
 
+pub fn Forest.of(take canopy: Canopy, take trees: List<Tree>) -> Forest { Forest { canopy, trees } }
+
 pub fn Forest.new(edit rng: Rng) -> Forest {
   var spots = grid.all_spots(), trees = List<Tree>()
   rng.shuffle(edit spots)
-  for id, kind in old_growth {
+  for id, species in old_growth {
     // The first fig is close and ripens at once, so that there's somewhere to begin.
     reach = if id == 0 { old_growth_spacing } else { 11 }
     spot = spots.first_where(free => {
@@ -38,15 +40,15 @@ pub fn Forest.new(edit rng: Rng) -> Forest {
     }) else panic("eight trees can't fill the forest")
 
     // Trees of a kind are spread over their cycle, so that there's no long famine.
-    share = kind.cycle / old_growth.count(other => other == kind)
-    earlier = trees.count(tree => tree.species == kind)
+    share = species.cycle / old_growth.count(other => other == species)
+    earlier = trees.count(tree => tree.species == species)
     ripens_on = if id == 0 { 0 } else { earlier * share + rng.below(share) }
-    trees.push(Tree { species: kind, spot, ripens_on })
+    trees.push(Tree { species, spot, ripens_on })
   }
 
-  var roof = Canopy.with_gaps([])
-  roof.storm(trees.map(tree => tree.spot), edit rng)
-  Forest { canopy: roof, trees }
+  var canopy = Canopy.with_gaps([])
+  canopy.storm(trees.map(tree => tree.spot), edit rng)
+  Forest.of(canopy, trees)
 }
 
 pub fn Forest.tree_at(self, spot: Spot) -> TreeId? { @trees.find_where(tree => tree.spot == spot) }

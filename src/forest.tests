@@ -10,11 +10,11 @@ test "a tree ripens on a steady cycle" {
 
 test "a new forest has scattered trees under leaves, and a ripe fig near the nest" (seed: u32) {
   var rng = random.new(seed)
-  woods = Forest.new(edit rng)
-  expect woods.trees.size == 9
-  expect woods.trees[0].ripens_at(0) and woods.trees[0].spot.hops_to(nest) == 4
-  for id, tree in woods.trees {
-    expect woods.tree_at(tree.spot) == id and not woods.canopy.is_gap(tree.spot)
-    expect woods.trees.count(other => other.spot.hops_to(tree.spot) < 4) == 1
+  forest = Forest.new(edit rng)
+  expect forest.trees.size == 9
+  expect forest.trees[0].ripens_at(0) and forest.trees[0].spot.hops_to(nest) == 4
+  for id, tree in forest.trees {
+    expect forest.tree_at(tree.spot) == id and not forest.canopy.is_gap(tree.spot)
+    expect forest.trees.count(other => other.spot.hops_to(tree.spot) < 4) == 1
   }
 }

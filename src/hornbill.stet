@@ -53,13 +53,13 @@ pub fn Hornbill.new() -> Hornbill { Hornbill {} }
 pub fn Hornbill.has_room(self) -> Bool { @throat.size < throat_size }
 pub fn Hornbill.is_weak(self) -> Bool { @energy == 0 }
 
-pub fn Hornbill.pick(edit self, kind: Species, tree: Size) {
+pub fn Hornbill.pick(edit self, species: Species, tree: Size) {
   require @has_room()
-  claim @throat == old @throat + [Fruit { number: @picked, species: kind, tree }]
+  claim @throat == old @throat + [Fruit { number: @picked, species, tree }]
   claim @picked == old @picked + 1
 
   @picked += 1
-  @throat.push(Fruit { number: @picked, species: kind, tree })
+  @throat.push(Fruit { number: @picked, species, tree })
 }
 
 // Brings up a fruit for the family. Returns none if his throat is empty.

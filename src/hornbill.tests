@@ -1,6 +1,6 @@
 test "fruit comes out in reverse order, whether it's passed or eaten" {
   var bird = Hornbill.new()
-  for kind in Species.all { bird.pick(kind, 0) }
+  for species in Species.all { bird.pick(species, 0) }
   expect bird.pass()?.species == :nutmeg
   bird.pick(:fig, 1)
   expect bird.swallow() == Fruit { number: 4, species: :fig, tree: 1 }

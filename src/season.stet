@@ -1,0 +1,153 @@
+// One nesting season, a turn at a time.
+import ./family { Family }
+import ./forest { Forest, TreeId }
+import ./grid { Direction, Spot, nest }
+import ./hornbill { Fruit, Hornbill, Seed }
+
+pub const length = 200
+
+// He can make out fruit from this many hops away.
+const sight = 4
+
+pub type Action = hop(Direction) | pick | pass | eat | wait
+
+// An action that's refused changes nothing, and takes no time.
+pub table Refusal | message: Str {
+  season_over     | "The season is over."
+  at_edge         | "The forest ends here."
+  no_fruit        | "There's no ripe fruit here."
+  throat_full     | "His throat is full."
+  throat_empty    | "His throat is empty."
+  not_at_nest     | "He isn't at the nest."
+  family_full     | "She won't take any more just now."
+}
+
+pub type Event =
+  | picked(Fruit)
+  | passed(Fruit)
+  | ate(Fruit)
+  | dropped(Seed)
+  | learned(TreeId)
+  | weakened
+  | hatched
+  | food_ran_out
+  | chick_lost
+
+pub type Season {
+  pub readonly bird: Hornbill,
+  pub readonly family: Family,
+  // The fruit that's hanging, by its tree's spot.
+  pub readonly crops: Map<Spot, Size>,
+  // The trees whose timing he knows.
+  pub readonly learned: Set<TreeId>,
+}
+
+pub fn Season.new(forest: Forest, learned: Set<TreeId>) -> Season {
+  var season = Season { bird: Hornbill.new(), family: Family.new(), crops: Map(), learned }
+  for tree in forest.trees {
+    if tree.is_ripe(0) { season.crops[tree.spot] = tree.species.crop }
+  }
+
+  var events = List<Event>()
+  season.look_around(forest, edit events)
+  season
+}
+
+pub fn Season.turn(self) -> Size { @bird.turn }
+pub fn Season.is_over(self) -> Bool { @turn() >= length or @family.brood == 0 }
+pub fn Season.fruit_at(self, spot: Spot) -> Size { @crops.get(spot) else 0 }
+pub fn Season.can_see(self, spot: Spot) -> Bool { @bird.spot.hops_to(spot) <= sight }
+
+pub fn Season.act(edit self, forest: Forest, action: Action) -> List<Event> {
+  claim if fails { identical(self, old self) }
+
+  if @is_over() { fail Refusal.season_over }
+  var events = List<Event>()
+  match action {
+    :hop(direction) => {
+      next = @bird.spot.toward(direction) else fail Refusal.at_edge
+
+      // When he's weak, he has to rest for a turn before each hop.
+      if @bird.is_weak() { @end_turn(forest, edit events) }
+      if @is_over() { return events }
+      @bird.spot = next
+    }
+    :pick => events.push(:picked(@pick(forest)))
+    :pass => events.push(:passed(@pass()))
+    :eat => events.push(:ate(@bird.swallow() else fail Refusal.throat_empty))
+    :wait => {}
+  }
+
+  @end_turn(forest, edit events)
+  events
+}
+
+fn Season.pick(edit self, forest: Forest) -> Fruit {
+  // The fruit leaves the tree that he's in.
+  claim if succeeds {
+    @fruit_at(@bird.spot) == (old self).fruit_at(@bird.spot) - 1
+      and @bird.throat == old @bird.throat + [result]
+      and forest.trees[result.tree].spot == @bird.spot
+      and forest.trees[result.tree].species == result.species
+  }
+
+  id = forest.tree_at(@bird.spot) else fail Refusal.no_fruit
+  hanging = @fruit_at(@bird.spot)
+  if hanging == 0 { fail Refusal.no_fruit }
+  if not @bird.has_room() { fail Refusal.throat_full }
+  @crops[@bird.spot] = hanging - 1
+  @bird.pick(forest.trees[id].species, id)
+  @bird.throat[@bird.throat.size - 1]
+}
+
+fn Season.pass(edit self) -> Fruit {
+  // The family gains just what left his throat.
+  claim if succeeds {
+    old @bird.throat == @bird.throat + [result]
+      and @family.food == old @family.food + result.species.food
+  }
+
+  if @bird.spot != nest { fail Refusal.not_at_nest }
+  next = @bird.throat.last() else fail Refusal.throat_empty
+  if not @family.has_room_for(next.species.food) { fail Refusal.family_full }
+  fruit = @bird.pass() else panic("his throat isn't empty")
+  @family.feed(fruit.species.food)
+  fruit
+}
+
+fn Season.end_turn(edit self, forest: Forest, edit events: List<Event>) {
+  before = @family
+  was_weak = @bird.is_weak()
+  seeds_before = @bird.dropped.size
+  @family.live_through(@turn())
+  @bird.end_turn()
+  @ripen(forest)
+  @look_around(forest, edit events)
+
+  if @bird.is_weak() and not was_weak { events.push(:weakened) }
+  if @turn() == family.hatching_turn { events.push(:hatched) }
+  if @family.food == 0 and before.food > 0 { events.push(:food_ran_out) }
+  if @family.brood < before.brood { events.push(:chick_lost) }
+
+  // When the season ends he roosts where he is, and his last seeds fall there.
+  if @is_over() {
+    while not @bird.gut.is_empty() { @bird.end_turn() }
+  }
+
+  for seed in @bird.dropped[seeds_before..] { events.push(:dropped(seed)) }
+}
+
+fn Season.ripen(edit self, forest: Forest) {
+  for tree in forest.trees {
+    if tree.ripens_at(@turn()) { @crops[tree.spot] = tree.species.crop }
+    if not tree.is_ripe(@turn()) { _ = @crops.swap_remove(tree.spot) }
+  }
+}
+
+// He learns a tree's timing by perching in it, or by seeing it in fruit.
+fn Season.look_around(edit self, forest: Forest, edit events: List<Event>) {
+  for id, tree in forest.trees {
+    is_noticed = tree.spot == @bird.spot or (@can_see(tree.spot) and @fruit_at(tree.spot) > 0)
+    if is_noticed and @learned.add(id) { events.push(:learned(id)) }
+  }
+}

@@ -1,0 +1,88 @@
+import ./canopy { Canopy }
+import ./forest { Tree }
+
+const fig_spot = Spot { x: 10, y: 8 }
+const laurel_spot = Spot { x: 3, y: 8 }
+
+// A fig beside the nest that's ripe from the start, and a laurel six hops west that ripens later.
+fn two_trees() -> Forest {
+  Forest.of(Canopy.with_gaps([]), [
+    Tree { species: :fig, spot: fig_spot, ripens_on: 0 },
+    Tree { species: :laurel, spot: laurel_spot, ripens_on: 10 },
+  ])
+}
+
+fn start() -> Season { Season.new(two_trees(), Set()) }
+
+fn Season.repeat(edit self, times: Int, action: Action) {
+  for _ in 0..times { _ = @act(two_trees(), action) }
+}
+
+test "he carries fruit from a tree to the family" {
+  var season = start()
+  season.repeat(1, :hop(:east))
+  season.repeat(2, :pick)
+  expect season.fruit_at(fig_spot) == 10
+  expect season.repeat(1, :pass) fails :not_at_nest
+  season.repeat(1, :hop(:west))
+  season.repeat(2, :pass)
+  expect season.turn() == 6 and season.family.food == 80 + 2 * 10 - 6
+  expect season.repeat(1, :pass) fails :throat_empty
+  expect season.repeat(1, :eat) fails :throat_empty
+  expect season.repeat(1, :pick) fails :no_fruit
+  expect season.turn() == 6
+}
+
+test "a full throat or a full nest wastes no fruit" {
+  var season = start()
+  season.repeat(1, :hop(:east))
+  expect season.repeat(9, :pick) fails :throat_full
+  expect season.fruit_at(fig_spot) == 4
+  season.repeat(1, :hop(:west))
+  season.family.feed(191 - season.family.food)
+  expect season.repeat(1, :pass) fails :family_full
+  expect season.bird.throat.size == 8
+}
+
+test "fruit rots, and then a new crop ripens" {
+  var season = start()
+  season.repeat(24, :wait)
+  expect season.fruit_at(fig_spot) == 12
+  season.repeat(1, :wait)
+  expect season.fruit_at(fig_spot) == 0
+  season.repeat(25, :wait)
+  expect season.fruit_at(fig_spot) == 12
+}
+
+test "he learns a tree by perching in it, or by seeing it in fruit" {
+  var visitor = start(), watcher = start()
+  expect visitor.learned.keys() == [0]
+  visitor.repeat(5, :hop(:west))
+  expect not visitor.learned.has(1)
+  expect visitor.act(two_trees(), :hop(:west)) == [:learned(1)]
+
+  watcher.repeat(1, :hop(:west))
+  watcher.repeat(10, :wait)
+  expect not watcher.learned.has(1)
+  expect watcher.act(two_trees(), :hop(:west)) == [:learned(1)]
+}
+
+test "a weak bird takes two turns to hop, and can't leave the forest" {
+  var season = start()
+  expect season.repeat(9, :hop(:north)) fails :at_edge
+  season.repeat(52, :wait)
+  season.repeat(1, :hop(:south))
+  expect season.turn() == 62 and season.bird.spot == Spot { x: 9, y: 1 }
+}
+
+test "the season ends with the last chick, and his last seed falls where he roosts" {
+  var season = start()
+  season.repeat(1, :hop(:east))
+  season.repeat(1, :pick)
+  season.repeat(77, :wait)
+  expect season.family.brood == 1
+  season.repeat(1, :eat)
+  expect season.is_over()
+  expect season.bird.dropped.map(seed => (seed.spot, seed.fell_on)) == [(fig_spot, 91)]
+  expect season.repeat(1, :wait) fails :season_over
+}
