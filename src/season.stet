@@ -3,6 +3,7 @@ import ./family { Family }
 import ./forest { Forest, TreeId }
 import ./grid { Direction, Spot, nest }
 import ./hornbill { Fruit, Hornbill, Seed }
+import ./monkeys { Troop }
 
 pub const length = 200
 
@@ -36,6 +37,7 @@ pub type Event =
 pub type Season {
   pub readonly bird: Hornbill,
   pub readonly family: Family,
+  pub readonly troops: List<Troop>,
   // The fruit that's hanging, by its tree's spot.
   pub readonly crops: Map<Spot, Size>,
   // The trees whose timing he knows.
@@ -43,7 +45,14 @@ pub type Season {
 }
 
 pub fn Season.new(forest: Forest, learned: Set<TreeId>) -> Season {
-  var season = Season { bird: Hornbill.new(), family: Family.new(), crops: Map(), learned }
+  var season = Season {
+    bird: Hornbill.new(),
+    family: Family.new(),
+    troops: monkeys.arrive(forest),
+    crops: Map(),
+    learned,
+  }
+
   for tree in forest.trees {
     if tree.is_ripe(0) { season.crops[tree.spot] = tree.species.crop }
   }
@@ -120,6 +129,7 @@ fn Season.end_turn(edit self, forest: Forest, edit events: List<Event>) {
   was_weak = @bird.is_weak()
   seeds_before = @bird.dropped.size
   @family.live_through(@turn())
+  monkeys.forage(edit @troops, forest.canopy, edit @crops, @turn())
   @bird.end_turn()
   @ripen(forest)
   @look_around(forest, edit events)

@@ -86,3 +86,12 @@ test "the season ends with the last chick, and his last seed falls where he roos
   expect season.bird.dropped.map(seed => (seed.spot, seed.fell_on)) == [(fig_spot, 91)]
   expect season.repeat(1, :wait) fails :season_over
 }
+
+test "he gets first pick of a tree that he shares with monkeys" {
+  var season = start()
+  season.repeat(1, :hop(:east))
+  season.troops = [Troop { spot: fig_spot }]
+  season.crops[fig_spot] = 3
+  expect season.repeat(3, :pick) fails :no_fruit
+  expect season.bird.throat.size == 2 and season.troops[0].eaten == 1
+}
