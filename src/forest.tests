@@ -1,5 +1,7 @@
+import ./hornbill { Fruit }
+
 test "a tree ripens on a steady cycle" {
-  tree = Tree { species: :fig, spot: nest, ripens_on: 40 }
+  tree = Tree { id: 1, species: :fig, spot: nest, ripens_on: 40 }
   expect tree.ripens_at(40) and tree.ripens_at(90) and not tree.ripens_at(41)
   expect not tree.is_ripe(39) and tree.is_ripe(64) and not tree.is_ripe(65)
   expect tree.turns_to_ripen(39) == 1 and tree.turns_to_ripen(40) == 50
@@ -13,8 +15,52 @@ test "a new forest has scattered trees under leaves, and a ripe fig near the nes
   forest = Forest.new(edit rng)
   expect forest.trees.size == 9
   expect forest.trees[0].ripens_at(0) and forest.trees[0].spot.hops_to(nest) == 4
-  for id, tree in forest.trees {
-    expect forest.tree_at(tree.spot) == id and not forest.canopy.is_gap(tree.spot)
+  for tree in forest.trees {
+    expect forest.tree_at(tree.spot) == tree and not forest.canopy.is_gap(tree.spot)
     expect forest.trees.count(other => other.spot.hops_to(tree.spot) < 4) == 1
   }
+}
+
+// A forest with one gap, five spots square, from (0, 0) to (4, 4).
+fn clearing() -> Forest {
+  Forest.without_trees(Canopy.with_gaps(grid.all_spots().filter(spot => spot.x < 5 and spot.y < 5)))
+}
+
+fn seed_at(species: Species, x: grid.Column, y: grid.Row) -> Seed {
+  Seed {
+    fruit: Fruit { number: 1, species, tree: 1 },
+    eaten_on: 0,
+    fell_on: 12,
+    spot: Spot { x, y },
+  }
+}
+
+// Returns which of the seeds grow in the clearing.
+fn survivors(seeds: [Seed]) -> List<Bool> {
+  var forest = clearing(), rng = random.new(1)
+  seeds.map(seed => forest.sow(seed, edit rng).tree is not none)
+}
+
+test "each species needs its own light" {
+  // These have a light of 0, 4, 6 and 9.
+  for (x, y, expected) in [(5, 2, 0), (4, 4, 1), (4, 2, 2), (2, 2, 3)] {
+    for at, species in Species.all {
+      expect survivors([seed_at(species, x, y)]) == [at < expected]
+    }
+  }
+}
+
+test "each species needs its own room, and the seed that fell first wins" {
+  // These are 0, 1, 2 and 3 hops from the first seedling.
+  for hops, (x, y) in [(1, 1), (2, 1), (2, 2), (3, 2)] {
+    for at, species in Species.all {
+      expect survivors([seed_at(:fig, 1, 1), seed_at(species, x, y)]) == [true, at < hops]
+    }
+  }
+}
+
+test "crowding adds up, but a seedling that failed crowds nobody" {
+  expect survivors([seed_at(:fig, 1, 2), seed_at(:fig, 3, 2), seed_at(:fig, 2, 2)])
+    == [true, true, false]
+  expect survivors([seed_at(:nutmeg, 4, 2), seed_at(:laurel, 4, 2)]) == [false, true]
 }

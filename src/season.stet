@@ -1,6 +1,6 @@
 // One nesting season, a turn at a time.
 import ./family { Family }
-import ./forest { Forest, TreeId }
+import ./forest { Forest, Tree, TreeId }
 import ./grid { Direction, Spot, nest }
 import ./hornbill { Fruit, Hornbill, Seed }
 import ./monkeys { Troop }
@@ -28,7 +28,7 @@ pub type Event =
   | passed(Fruit)
   | ate(Fruit)
   | dropped(Seed)
-  | learned(TreeId)
+  | learned(Tree)
   | weakened
   | hatched
   | food_ran_out
@@ -96,16 +96,17 @@ fn Season.pick(edit self, forest: Forest) -> Fruit {
   claim if succeeds {
     @fruit_at(@bird.spot) == (old self).fruit_at(@bird.spot) - 1
       and @bird.throat == old @bird.throat + [result]
-      and forest.trees[result.tree].spot == @bird.spot
-      and forest.trees[result.tree].species == result.species
+      and forest.trees.any(
+        tree => (tree.id, tree.species, tree.spot) == (result.tree, result.species, @bird.spot)
+      )
   }
 
-  id = forest.tree_at(@bird.spot) else fail Refusal.no_fruit
+  tree = forest.tree_at(@bird.spot) else fail Refusal.no_fruit
   hanging = @fruit_at(@bird.spot)
   if hanging == 0 { fail Refusal.no_fruit }
   if not @bird.has_room() { fail Refusal.throat_full }
   @crops[@bird.spot] = hanging - 1
-  @bird.pick(forest.trees[id].species, id)
+  @bird.pick(tree.species, tree.id)
   @bird.throat[@bird.throat.size - 1]
 }
 
@@ -156,8 +157,8 @@ fn Season.ripen(edit self, forest: Forest) {
 
 // He learns a tree's timing by perching in it, or by seeing it in fruit.
 fn Season.look_around(edit self, forest: Forest, edit events: List<Event>) {
-  for id, tree in forest.trees {
+  for tree in forest.trees {
     is_noticed = tree.spot == @bird.spot or (@can_see(tree.spot) and @fruit_at(tree.spot) > 0)
-    if is_noticed and @learned.add(id) { events.push(:learned(id)) }
+    if is_noticed and @learned.add(tree.id) { events.push(:learned(tree)) }
   }
 }

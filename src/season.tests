@@ -1,15 +1,14 @@
 import ./canopy { Canopy }
-import ./forest { Tree }
 
 const fig_spot = Spot { x: 10, y: 8 }
 const laurel_spot = Spot { x: 3, y: 8 }
 
 // A fig beside the nest that's ripe from the start, and a laurel six hops west that ripens later.
 fn two_trees() -> Forest {
-  Forest.of(Canopy.with_gaps([]), [
-    Tree { species: :fig, spot: fig_spot, ripens_on: 0 },
-    Tree { species: :laurel, spot: laurel_spot, ripens_on: 10 },
-  ])
+  var forest = Forest.without_trees(Canopy.with_gaps([]))
+  forest.add_old_growth(:fig, fig_spot, 0)
+  forest.add_old_growth(:laurel, laurel_spot, 10)
+  forest
 }
 
 fn start() -> Season { Season.new(two_trees(), Set()) }
@@ -56,15 +55,15 @@ test "fruit rots, and then a new crop ripens" {
 
 test "he learns a tree by perching in it, or by seeing it in fruit" {
   var visitor = start(), watcher = start()
-  expect visitor.learned.keys() == [0]
+  expect visitor.learned.keys() == [1]
   visitor.repeat(5, :hop(:west))
-  expect not visitor.learned.has(1)
-  expect visitor.act(two_trees(), :hop(:west)) == [:learned(1)]
+  expect not visitor.learned.has(2)
+  expect visitor.act(two_trees(), :hop(:west)) == [:learned(two_trees().trees[1])]
 
   watcher.repeat(1, :hop(:west))
   watcher.repeat(10, :wait)
-  expect not watcher.learned.has(1)
-  expect watcher.act(two_trees(), :hop(:west)) == [:learned(1)]
+  expect not watcher.learned.has(2)
+  expect watcher.act(two_trees(), :hop(:west)) == [:learned(two_trees().trees[1])]
 }
 
 test "a weak bird takes two turns to hop, and can't leave the forest" {
