@@ -32,6 +32,9 @@ pub fn Canopy.light(self, spot: Spot) -> Size {
   @gaps.count(gap => (gap.x - spot.x).abs() <= 1 and (gap.y - spot.y).abs() <= 1)
 }
 
+// Gaps close from their edges, so only their bright middles last.
+pub fn Canopy.regrow(edit self) { @gaps = @gaps.filter(gap => @light(gap) >= 7) }
+
 // Tears new gaps, but leaves the spots in `spared` as they are.
 pub fn Canopy.storm(edit self, spared: [Spot], edit rng: Rng) {
   var centers = grid.all_spots()

@@ -20,3 +20,9 @@ test "a storm opens enough gaps, and spares the nest and what it's told to" (see
   expect 70 <= canopy.gaps.size < 70 + 13
   expect not canopy.is_gap(nest) and not square(4, 4).any(spot => canopy.is_gap(spot))
 }
+
+test "a gap closes from its edges" {
+  var canopy = Canopy.with_gaps(square(2, 2))
+  canopy.regrow()
+  expect canopy.gaps.keys() == [Spot { x: 3, y: 3 }]
+}

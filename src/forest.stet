@@ -8,6 +8,9 @@ import ./species { Species }
 const old_growth: [Species] = [:fig, :fig, :fig, :fig, :laurel, :laurel, :laurel, :nutmeg, :nutmeg]
 const old_growth_spacing = 4
 
+// A sown tree bears for this many seasons. Old growth has at most this many left.
+const bearing_seasons = 5
+
 // Trees are numbered from 1 as they appear, and a number is never used again.
 pub type TreeId = Size
 
@@ -20,6 +23,7 @@ pub data Tree {
   spot: Spot,
   // It ripens on this turn, and once in every cycle before and after that.
   ripens_on: Size,
+  last_season: Size,
   origin: Origin = :old_growth,
 }
 
@@ -37,6 +41,8 @@ pub fn Tree.turns_to_ripen(self, turn: Size) -> Size {
 pub type Forest {
   pub readonly canopy: Canopy,
   pub readonly trees: List<Tree> = [],
+  // These are kept so that every tree's line can be traced.
+  pub readonly fallen: List<Tree> = [],
   pub readonly season: Size = 1,
   last_id: TreeId = 0,
 }
@@ -54,11 +60,17 @@ pub type Forest {
 
 pub fn Forest.without_trees(take canopy: Canopy) -> Forest { Forest { canopy } }
 
-pub fn Forest.add_old_growth(edit self, species: Species, spot: Spot, ripens_on: Size) {
+pub fn Forest.add_old_growth(
+  edit self,
+  species: Species,
+  spot: Spot,
+  ripens_on: Size,
+  last_season: Size,
+) {
   require @trees.all(tree => tree.spot != spot)
 
   @last_id += 1
-  @trees.push(Tree { id: @last_id, species, spot, ripens_on })
+  @trees.push(Tree { id: @last_id, species, spot, ripens_on, last_season })
 }
 
 pub fn Forest.new(edit rng: Rng) -> Forest {
@@ -76,7 +88,7 @@ pub fn Forest.new(edit rng: Rng) -> Forest {
     share = species.cycle / old_growth.count(other => other == species)
     earlier = forest.trees.count(tree => tree.species == species)
     ripens_on = if at == 0 { 0 } else { earlier * share + rng.below(share) }
-    forest.add_old_growth(species, spot, ripens_on)
+    forest.add_old_growth(species, spot, ripens_on, rng.between(1, bearing_seasons))
   }
 
   forest.canopy.storm(forest.trees.map(tree => tree.spot), edit rng)
@@ -98,7 +110,7 @@ pub fn Forest.prospect(self, species: Species, spot: Spot) -> Prospect {
 }
 
 // What a seed met on the ground, and the tree that it became, if any.
-pub data Fate { seed: Seed, light: Size, crowding: Int, tree: TreeId? }
+pub data Fate { seed: Seed, light: Size, crowding: Int, tree: Tree? }
 
 // The rule for seedlings, written apart from the code that applies it.
 spec fn suits(gaps: Set<Spot>, trees: [Tree], seed: Seed) -> Bool {
@@ -120,14 +132,13 @@ spec fn suits(gaps: Set<Spot>, trees: [Tree], seed: Seed) -> Bool {
   }
 }
 
-// The canopy is left as it is, so seedlings of one season crowd each other but cast no shade.
 fn Forest.sow(edit self, seed: Seed, edit rng: Rng) -> Fate {
+  claim result.seed == seed
   claim (result.tree is not none) == suits(old @canopy.gaps, old @trees, seed)
-  claim if result.tree is some(id) {
-    @trees.last() is some(tree)
-      and @trees == old @trees + [tree]
-      and tree.id == id
+  claim if result.tree is some(tree) {
+    @trees == old @trees + [tree]
       and tree.origin == :sown(@season, seed)
+      and tree.last_season > @season
   } else {
     @trees == old @trees
   }
@@ -139,7 +150,74 @@ fn Forest.sow(edit self, seed: Seed, edit rng: Rng) -> Fate {
   if @prospect(species, spot) is not :suitable { return fate }
 
   @last_id += 1
-  ripens_on = rng.below(species.cycle)
-  @trees.push(Tree { id: @last_id, species, spot, ripens_on, origin: :sown(@season, seed) })
-  Fate { ..fate, tree: @last_id }
+  tree = Tree {
+    id: @last_id,
+    species,
+    spot,
+    ripens_on: rng.below(species.cycle),
+    last_season: @season + bearing_seasons,
+    origin: :sown(@season, seed),
+  }
+
+  @trees.push(tree)
+  Fate { ..fate, tree }
+}
+
+// What happened between two seasons.
+pub data Years { fates: List<Fate>, fallen: List<Tree> }
+
+spec fn seedlings(fates: [Fate]) -> [Tree] { fates.filter_map(fate => fate.tree) }
+
+// Each seed grew just if its spot suited it, counting the seedlings of the seeds before it.
+spec fn are_fair(fates: [Fate], gaps: Set<Spot>, trees: [Tree]) -> Bool {
+  last = fates.last() else return true
+  earlier = fates[..fates.size - 1]
+  are_fair(earlier, gaps, trees)
+    and (last.tree is not none) == suits(gaps, trees + seedlings(earlier), last.seed)
+}
+
+// Seeds are judged in the order that they fell, against the forest as he last saw it. So seedlings
+// crowd each other but cast no shade, and a later storm can't rescue one.
+pub fn Forest.pass_years(edit self, seeds: [Seed], edit rng: Rng) -> Years {
+  claim @season == old @season + 1
+
+  claim result.fates.map(fate => fate.seed) == seeds
+  claim are_fair(result.fates, old @canopy.gaps, old @trees)
+  claim every fate in result.fates {
+    if fate.tree is some(tree) {
+      @trees.has(tree) and tree.origin == :sown(old @season, fate.seed)
+    }
+  }
+
+  // No tree comes from anywhere else.
+  claim every tree in @trees {
+    (old @trees).has(tree) or any seed in seeds { tree.origin == :sown(old @season, seed) }
+  }
+
+  var fates = List<Fate>()
+  for seed in seeds {
+    invariant @trees == old @trees + seedlings(fates)
+    invariant are_fair(fates, old @canopy.gaps, old @trees)
+
+    fates.push(@sow(seed, edit rng))
+  }
+
+  fallen = @trees.filter(tree => tree.last_season <= @season)
+  @trees = @trees.filter(tree => tree.last_season > @season)
+  @fallen += fallen
+  @season += 1
+  weather(edit @canopy, @trees, fallen, edit rng)
+  Years { fates, fallen }
+}
+
+// Old gaps close, and falling trees and storms open new ones.
+fn weather(edit canopy: Canopy, standing: [Tree], fallen: [Tree], edit rng: Rng) {
+  canopy.regrow()
+  for tree in fallen {
+    for spot in [tree.spot] + tree.spot.neighbors() { canopy.open(spot) }
+  }
+
+  crowns = standing.map(tree => tree.spot)
+  for spot in crowns { canopy.close(spot) }
+  canopy.storm(crowns, edit rng)
 }

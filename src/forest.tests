@@ -1,7 +1,7 @@
 import ./hornbill { Fruit }
 
 test "a tree ripens on a steady cycle" {
-  tree = Tree { id: 1, species: :fig, spot: nest, ripens_on: 40 }
+  tree = Tree { id: 1, species: :fig, spot: nest, ripens_on: 40, last_season: 1 }
   expect tree.ripens_at(40) and tree.ripens_at(90) and not tree.ripens_at(41)
   expect not tree.is_ripe(39) and tree.is_ripe(64) and not tree.is_ripe(65)
   expect tree.turns_to_ripen(39) == 1 and tree.turns_to_ripen(40) == 50
@@ -63,4 +63,20 @@ test "crowding adds up, but a seedling that failed crowds nobody" {
   expect survivors([seed_at(:fig, 1, 2), seed_at(:fig, 3, 2), seed_at(:fig, 2, 2)])
     == [true, true, false]
   expect survivors([seed_at(:nutmeg, 4, 2), seed_at(:laurel, 4, 2)]) == [false, true]
+}
+
+test "a seed becomes a tree that remembers it, bears for five seasons and leaves a gap" {
+  var forest = clearing(), rng = random.new(1)
+  seed = seed_at(:nutmeg, 2, 2)
+  years = forest.pass_years([seed_at(:fig, 9, 9), seed], edit rng)
+  expect years.fates.map(fate => (fate.light, fate.tree?.id)) == [(0, none), (9, 1)]
+  expect forest.trees.map(tree => tree.origin) == [:sown(1, seed)]
+
+  for season in 2..=6 {
+    expect forest.season == season and forest.trees.size == 1
+    expect not forest.canopy.is_gap(seed.spot)
+    _ = forest.pass_years([], edit rng)
+  }
+
+  expect forest.trees.is_empty() and forest.fallen.size == 1 and forest.canopy.is_gap(seed.spot)
 }

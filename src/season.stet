@@ -44,7 +44,7 @@ pub type Season {
   pub readonly learned: Set<TreeId>,
 }
 
-pub fn Season.new(forest: Forest, learned: Set<TreeId>) -> Season {
+pub fn Season.new(forest: Forest, take learned: Set<TreeId>) -> Season {
   var season = Season {
     bird: Hornbill.new(),
     family: Family.new(),

@@ -6,8 +6,8 @@ const laurel_spot = Spot { x: 3, y: 8 }
 // A fig beside the nest that's ripe from the start, and a laurel six hops west that ripens later.
 fn two_trees() -> Forest {
   var forest = Forest.without_trees(Canopy.with_gaps([]))
-  forest.add_old_growth(:fig, fig_spot, 0)
-  forest.add_old_growth(:laurel, laurel_spot, 10)
+  forest.add_old_growth(:fig, fig_spot, 0, 1)
+  forest.add_old_growth(:laurel, laurel_spot, 10, 1)
   forest
 }
 

@@ -1,0 +1,46 @@
+// A whole game: the forest, the season under way, and the chicks raised so far.
+import random
+import ./forest { Forest, Years }
+import ./season { Action, Event, Season }
+
+pub type Game {
+  // Everything that's left to chance follows from this.
+  number: u64,
+  pub readonly forest: Forest,
+  pub readonly season: Season,
+  fledged_earlier: Size = 0,
+}
+
+pub fn Game.new(number: u64) -> Game {
+  var rng = random.stream(number, 0)
+  forest = Forest.new(edit rng)
+  Game { number, forest, season: Season.new(forest, Set()) }
+}
+
+pub fn Game.act(edit self, action: Action) -> List<Event> { @season.act(@forest, action) }
+
+pub fn Game.fledged(self) -> Int {
+  @fledged_earlier + if @season.is_over() { @season.family.brood } else { 0 }
+}
+
+pub fn Game.is_lost(self) -> Bool { @forest.trees.is_empty() }
+
+pub fn Game.pass_years(edit self) -> Years {
+  require @season.is_over()
+
+  // Every new tree is from a seed that he dropped in the season just ended.
+  claim every tree in @forest.trees {
+    (old @forest.trees).has(tree)
+      or any seed in old @season.bird.dropped { tree.origin == :sown(old @forest.season, seed) }
+  }
+
+  // Each of those seeds is judged once, and none is carried into the next season.
+  claim result.fates.map(fate => fate.seed) == old @season.bird.dropped
+  claim @season.bird.dropped.is_empty()
+
+  @fledged_earlier = @fledged()
+  var rng = random.stream(@number, @forest.season)
+  years = @forest.pass_years(@season.bird.dropped, edit rng)
+  @season = Season.new(@forest, @season.learned)
+  years
+}
