@@ -1,3 +1,7 @@
+import ./grid { Spot }
+import ./player
+import ./species { Species }
+
 fn Game.wait_out_season(edit self) {
   while not @season.is_over() { _ = @act(:wait) }
 }
@@ -20,4 +24,68 @@ test "he remembers the trees from one season to the next" {
   _ = game.pass_years()
   expect not learned.is_empty() and game.season.learned.has_all(learned)
   expect game.season.turn() == 0 and game.season.family.brood == 3
+}
+
+// Returns the chicks raised and the trees left, over ten forests of eight seasons each.
+fn harvest(habit: player.Habit) -> (Int, Int) {
+  var chicks = 0, trees = 0
+  for number in 0..10 {
+    var game = Game.new(u64(number))
+    for _ in 0..8 {
+      player.play_season(edit game, habit)
+      _ = game.pass_years()
+    }
+
+    chicks += game.fledged()
+    trees += game.forest.trees.size
+  }
+
+  (chicks, trees)
+}
+
+test "placing seeds keeps the forest alive, and raises more chicks" {
+  set_time_limit(120s)
+  (foraged, trees_by_luck) = harvest(:forager)
+  (gardened, trees_by_care) = harvest(:gardener)
+  expect 80 <= foraged and foraged * 3 < gardened * 2 and gardened < 240
+  expect trees_by_luck < 20 and trees_by_care > 60
+}
+
+// A player's own record of a season, kept from the keys alone. Each slip is an action that he makes
+// in place of a sensible one, and there's one every few turns.
+test "a season agrees with a plain diary" (number: u64, slips: List<Action>) {
+  var game = Game.new(number), steps = 0
+  var throat = List<Species>(), meals = List<(Int, Species)>(), perches = Map<Int, Spot>()
+  while not game.season.is_over() {
+    steps += 1
+    action = if steps % 4 == 0 and slips.size > 0 {
+      slips[steps / 4 % slips.size]
+    } else {
+      player.choose(game, :forager)
+    }
+
+    (turn, spot, food) = (game.season.turn(), game.season.bird.spot, game.season.family.food)
+    was_weak = game.season.bird.is_weak()
+    _ = game.act(action) catch _ { continue }
+
+    // He's still on the old spot while he rests before a weak hop.
+    for later in turn + 1..=game.season.turn() {
+      is_resting = later == turn + 1 and action is :hop(_) and was_weak
+      perches[later] = if is_resting { spot } else { game.season.bird.spot }
+    }
+
+    var gained = 0
+    match action {
+      :pick => throat.push(game.forest.tree_at(spot)?.species else panic("he picked from no tree"))
+      :eat => meals.push((turn, throat.pop() else panic("he ate nothing")))
+      :pass => gained = (throat.pop() else panic("he passed nothing")).food
+      :hop(_) | :wait => {}
+    }
+
+    expect game.season.bird.throat.map(fruit => fruit.species) == throat
+    expect game.season.family.food <= food + gained
+  }
+
+  expect game.season.bird.dropped.map(seed => (seed.spot, seed.fruit.species))
+    == meals.map(((turn, species)) => (perches[turn + 12], species))
 }

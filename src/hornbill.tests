@@ -40,5 +40,5 @@ test "he weakens without food, and a meal revives him" {
 
   bird.pick(:fig, 0)
   _ = bird.swallow()
-  expect bird.energy == 20
+  expect bird.energy == 18
 }

@@ -21,11 +21,11 @@ test "he carries fruit from a tree to the family" {
   var season = start()
   season.repeat(1, :hop(:east))
   season.repeat(2, :pick)
-  expect season.fruit_at(fig_spot) == 10
+  expect season.fruit_at(fig_spot) == 7
   expect season.repeat(1, :pass) fails :not_at_nest
   season.repeat(1, :hop(:west))
   season.repeat(2, :pass)
-  expect season.turn() == 6 and season.family.food == 80 + 2 * 10 - 6
+  expect season.turn() == 6 and season.family.food == 80 + 2 * 9 - 6
   expect season.repeat(1, :pass) fails :throat_empty
   expect season.repeat(1, :eat) fails :throat_empty
   expect season.repeat(1, :pick) fails :no_fruit
@@ -36,9 +36,9 @@ test "a full throat or a full nest wastes no fruit" {
   var season = start()
   season.repeat(1, :hop(:east))
   expect season.repeat(9, :pick) fails :throat_full
-  expect season.fruit_at(fig_spot) == 4
+  expect season.fruit_at(fig_spot) == 1
   season.repeat(1, :hop(:west))
-  season.family.feed(191 - season.family.food)
+  season.family.feed(192 - season.family.food)
   expect season.repeat(1, :pass) fails :family_full
   expect season.bird.throat.size == 8
 }
@@ -46,11 +46,11 @@ test "a full throat or a full nest wastes no fruit" {
 test "fruit rots, and then a new crop ripens" {
   var season = start()
   season.repeat(24, :wait)
-  expect season.fruit_at(fig_spot) == 12
+  expect season.fruit_at(fig_spot) == 9
   season.repeat(1, :wait)
   expect season.fruit_at(fig_spot) == 0
   season.repeat(25, :wait)
-  expect season.fruit_at(fig_spot) == 12
+  expect season.fruit_at(fig_spot) == 9
 }
 
 test "he learns a tree by perching in it, or by seeing it in fruit" {
