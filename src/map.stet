@@ -1,0 +1,87 @@
+// Draws the forest from above, with three columns for each spot.
+import extra/tui { Color, Frame, Run, Style }
+import ./forest { Tree }
+import ./game { Game }
+import ./grid { Spot, nest }
+import ./monkeys { Troop }
+import ./paint
+
+pub const bird = Run {
+  text: `\@/`,
+  style: Style { color: :numbered(226), background: paint.ink, bold: true },
+}
+
+pub const trunk = Run {
+  text: "[|]",
+  style: Style { color: :numbered(231), background: :numbered(88), bold: true },
+}
+
+pub const monkey = Style { color: paint.ink, background: :numbered(252), bold: true }
+
+const leaves = ["♣  ", " ♠ ", "  ♣", " ♣ ", "♠ ♣", " ♣♣", "♠  "]
+
+// The steps are the light that the three species need.
+table floor_color(light: Size) -> Color {
+  0     => :numbered(22)
+  1..=2 => :numbered(58)
+  3..=4 => :numbered(100)
+  5..=6 => :numbered(142)
+  else  => :numbered(186)
+}
+
+pub fn put(edit frame: Frame, spot: Spot, run: Run) {
+  frame.put(spot.x * 3, spot.y + 1, run.text, run.style)
+}
+
+// Shows only what he can see or has learned.
+pub fn crown(game: Game, tree: Tree) -> Run {
+  (season, letter) = (game.season, paint.letter(tree.species))
+  (ripe, unripe) = (paint.ripe(tree.species), paint.unripe(tree.species))
+  if not season.learned.has(tree.id) { return Run { text: "{letter} ?", style: unripe } }
+  if season.can_see(tree.spot) {
+    fruit = season.fruit_at(tree.spot)
+    if fruit > 0 { return Run { text: "{letter}●{fruit}", style: ripe } }
+  } else if tree.is_ripe(season.turn()) {
+    return Run { text: "{letter}●?", style: ripe }
+  }
+
+  Run { text: letter + "{tree.turns_to_ripen(season.turn())}".pad_start(2), style: unripe }
+}
+
+// In a tree, a troop hides only the species.
+fn troop_mark(game: Game, troop: Troop) -> Run {
+  tree = game.forest.tree_at(troop.spot) else return Run { text: "oMo", style: monkey }
+  letter = if troop.nap_left > 0 { "Z" } else { "M" }
+  Run { text: letter + crown(game, tree).text[1..], style: monkey }
+}
+
+fn ground(game: Game, spot: Spot) -> Run {
+  background = floor_color(game.forest.canopy.light(spot))
+  if game.forest.canopy.is_gap(spot) {
+    return Run { text: " . ", style: Style { color: :numbered(94), background } }
+  }
+
+  // The leaves are brighter as far as he can see.
+  color: Color = :numbered(if game.season.can_see(spot) { 34 } else { 28 })
+  text =
+    leaves[(spot.x * spot.x * 3 + spot.y * spot.y * 5 + spot.x * spot.y + spot.x) % leaves.size]
+  Run { text, style: Style { color, background } }
+}
+
+pub fn draw(edit frame: Frame, game: Game) {
+  for spot in grid.all_spots() { put(edit frame, spot, ground(game, spot)) }
+  for seed in game.season.bird.dropped {
+    species = seed.fruit.species
+    frame.put(
+      seed.spot.x * 3 + 1,
+      seed.spot.y + 1,
+      paint.letter(species).lower_ascii(),
+      paint.unripe(species),
+    )
+  }
+
+  for tree in game.forest.trees { put(edit frame, tree.spot, crown(game, tree)) }
+  for troop in game.season.troops { put(edit frame, troop.spot, troop_mark(game, troop)) }
+  put(edit frame, nest, trunk)
+  put(edit frame, game.season.bird.spot, bird)
+}
