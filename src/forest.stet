@@ -163,6 +163,14 @@ fn Forest.sow(edit self, seed: Seed, edit rng: Rng) -> Fate {
   Fate { ..fate, tree }
 }
 
+// Returns the forest with the seedlings that these seeds will give, to judge the next seed by.
+pub fn Forest.with_seedlings(self, seeds: [Seed]) -> Forest {
+  // Chance decides only when a tree ripens, so any generator will do.
+  var forest = copy self, rng = random.new(0)
+  for seed in seeds { _ = forest.sow(seed, edit rng) }
+  forest
+}
+
 // What happened between two seasons.
 pub data Years { fates: List<Fate>, fallen: List<Tree> }
 

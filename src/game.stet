@@ -1,6 +1,7 @@
 // A whole game: the forest, the season under way, and the chicks raised so far.
 import random
-import ./forest { Forest, Years }
+import ./forest { Forest, Prospect, Years }
+import ./hornbill { Seed }
 import ./season { Action, Event, Season }
 
 pub type Game {
@@ -24,6 +25,16 @@ pub fn Game.fledged(self) -> Int {
 }
 
 pub fn Game.is_lost(self) -> Bool { @forest.trees.is_empty() }
+
+// The forest that the next seed to fall will be judged against.
+pub fn Game.outlook(self) -> Forest { @forest.with_seedlings(@season.bird.dropped) }
+
+// How a seed that's already on the ground will fare.
+pub fn Game.prospect_of(self, seed: Seed) -> Prospect {
+  dropped = @season.bird.dropped
+  at = dropped.find(seed) else panic("the seed is from this season")
+  @forest.with_seedlings(dropped[..at]).prospect(seed.fruit.species, seed.spot)
+}
 
 pub fn Game.pass_years(edit self) -> Years {
   require @season.is_over()

@@ -89,3 +89,10 @@ test "a season agrees with a plain diary" (number: u64, slips: List<Action>) {
   expect game.season.bird.dropped.map(seed => (seed.spot, seed.fruit.species))
     == meals.map(((turn, species)) => (perches[turn + 12], species))
 }
+
+test "the forecast for a seed is what the years bring" (number: u64) {
+  var game = Game.new(number)
+  player.play_season(edit game, :gardener)
+  forecast = game.season.bird.dropped.map(seed => game.prospect_of(seed) is :suitable)
+  expect game.pass_years().fates.map(fate => fate.tree is not none) == forecast
+}

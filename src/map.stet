@@ -68,8 +68,24 @@ fn ground(game: Game, spot: Spot) -> Run {
   Run { text, style: Style { color, background } }
 }
 
+// Marks the spots where the next seed to fall would grow.
+fn draw_seedbeds(edit frame: Frame, game: Game) {
+  meal = game.season.bird.gut.first() else return
+  outlook = game.outlook()
+  for spot in outlook.canopy.gaps {
+    if outlook.prospect(meal.fruit.species, spot) is :suitable {
+      background = floor_color(outlook.canopy.light(spot))
+      put(edit frame, spot, Run {
+        text: " + ",
+        style: Style { color: paint.ink, background, bold: true },
+      })
+    }
+  }
+}
+
 pub fn draw(edit frame: Frame, game: Game) {
   for spot in grid.all_spots() { put(edit frame, spot, ground(game, spot)) }
+  draw_seedbeds(edit frame, game)
   for seed in game.season.bird.dropped {
     species = seed.fruit.species
     frame.put(

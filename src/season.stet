@@ -63,6 +63,7 @@ pub fn Season.new(forest: Forest, take learned: Set<TreeId>) -> Season {
 }
 
 pub fn Season.turn(self) -> Size { @bird.turn }
+pub fn Season.turns_left(self) -> Size { max(length - @turn(), 0) }
 pub fn Season.is_over(self) -> Bool { @turn() >= length or @family.brood == 0 }
 pub fn Season.fruit_at(self, spot: Spot) -> Size { @crops.get(spot) else 0 }
 pub fn Season.can_see(self, spot: Spot) -> Bool { @bird.spot.hops_to(spot) <= sight }

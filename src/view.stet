@@ -5,7 +5,9 @@ import ./app { App }
 import ./grid { nest }
 import ./map
 import ./paint
+import ./panel
 import ./season { Action }
+import ./words
 
 const columns = 80
 const rows = 24
@@ -58,6 +60,8 @@ fn draw_season(edit frame: Frame, app: App) {
     paint.plain,
   )
   map.draw(edit frame, game)
+  panel.draw(edit frame, game)
+  frame.put(0, 18, words.perch(game), paint.strong)
   for at, news in app.news {
     style = if news.is_urgent {
       paint.alarm

@@ -42,3 +42,23 @@ test "a small window asks for more room" {
   expect render(edit app, "", (79, 24)).contains("Enlarge the window")
   expect render(edit app, "", (200, 60)).contains("Season 1")
 }
+
+test "the panel shows his throat, and counts down to each seed" {
+  screen = screen_after("{to_fig}   e.")
+  expect screen.contains("( F F · · · · · · >") and screen.contains("next out: fig +9")
+  expect screen.contains("f falls in 10 turns") and screen.contains("In fig 1, with 6 ripe.")
+}
+
+test "the panel warns before a chick starves" {
+  expect screen_after(".".repeat(53)).contains("one starves in 7!")
+}
+
+test "good spots are marked while he carries a seed, and a seedling crowds its own" {
+  to_gap = "{to_fig} ehhh"
+  expect not screen_after(to_fig).contains(" + ") and screen_after(to_gap).contains(" + ")
+  expect screen_after(to_gap).contains("light 6 and crowding 0. Good for fig, laurel.")
+
+  sown = screen_after(to_gap + ".".repeat(8))
+  expect sown.contains("A fig seed falls where it has light and room to grow.")
+  expect sown.contains("light 6 and crowding 3. Nothing would grow.")
+}

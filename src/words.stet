@@ -1,8 +1,10 @@
 // How the game's things and events are put to the player.
 import ./forest { Tree }
 import ./game { Game }
+import ./grid { nest }
 import ./hornbill
 import ./season { Event }
+import ./species { Species }
 
 pub fn tree_name(tree: Tree) -> Text { "{tree.species.name} {tree.id}" }
 
@@ -14,8 +16,8 @@ pub fn news(game: Game, event: Event) -> Text {
     :passed(fruit) => "He passes a {fruit.species.name} through the slit."
     :ate(fruit) => "He swallows a {fruit.species.name}. Its seed falls {turns(hornbill.gut_turns)} after the meal."
     :dropped(seed) => {
-      place = match game.forest.prospect(seed.fruit.species, seed.spot) {
-        :suitable => "into good light"
+      place = match game.prospect_of(seed) {
+        :suitable => "where it has light and room to grow"
         :too_dark => "where it's too dark to grow"
         :crowded => "too close to other trees"
       }
@@ -28,4 +30,29 @@ pub fn news(game: Game, event: Event) -> Text {
     :food_ran_out => "She raps her bill on the slit. There's nothing left to eat!"
     :chick_lost => "The nest is quieter. One of the brood has starved."
   }
+}
+
+// Describes the spot that he's on.
+pub fn perch(game: Game) -> Text {
+  (spot, turn) = (game.season.bird.spot, game.season.turn())
+  if spot == nest { return "At the slit. Space passes her the top fruit." }
+  if game.forest.tree_at(spot) is some(tree) {
+    fruit = game.season.fruit_at(spot)
+    if fruit > 0 {
+      return "In {tree_name(tree)}, with {fruit} ripe. Space picks one."
+    }
+
+    return "In {tree_name(tree)}, which ripens in {turns(tree.turns_to_ripen(turn))}."
+  }
+
+  if not game.forest.canopy.is_gap(spot) { return "In the leaves. No light gets to the floor." }
+  outlook = game.outlook()
+  suited = Species.all.filter(species => outlook.prospect(species, spot) is :suitable)
+  verdict = if suited.is_empty() {
+    "Nothing would grow."
+  } else {
+    "Good for {suited.map(species => species.name).join(", ")}."
+  }
+
+  "Over a gap, with light {outlook.canopy.light(spot)} and crowding {outlook.crowding(spot)}. {verdict}"
 }

@@ -1,0 +1,74 @@
+// The panel beside the map: the family, his own hunger, his throat and the seeds inside him.
+import extra/tui { Frame, Style }
+import ./family
+import ./game { Game }
+import ./hornbill { Hornbill }
+import ./paint
+import ./season { Season }
+import ./words
+
+pub const left = 59
+const bar_width = 14
+
+fn draw_bar(edit frame: Frame, row: Int, amount: Size, full: Size) {
+  filled = (amount * bar_width).ceil_div(full)
+  style = Style { color: if amount * 5 <= full { :red } else { :green } }
+  frame.put(left, row, "░".repeat(bar_width), paint.faint)
+  frame.put(left, row, "█".repeat(filled), style)
+  frame.put(left + bar_width + 1, row, "{amount}", paint.plain)
+}
+
+fn draw_family(edit frame: Frame, season: Season) {
+  (nest, turn) = (season.family, season.turn())
+  frame.put(left, 1, "FAMILY", paint.strong)
+  if turn < family.hatching_turn {
+    frame.put(left + 8, 1, "() ".repeat(nest.brood), paint.plain)
+    frame.put(left, 4, "hatching in {family.hatching_turn - turn}", paint.faint)
+  } else {
+    frame.put(left + 8, 1, "(o> ".repeat(nest.brood), Style { color: :yellow })
+    frame.put(left, 4, "fledging in {season.turns_left()}", paint.faint)
+  }
+
+  draw_bar(edit frame, 2, nest.food, family.max_food)
+  if nest.food == 0 {
+    frame.put(left, 3, "one starves in {family.turns_to_starve - nest.hungry_turns}!", paint.alarm)
+  } else {
+    frame.put(left, 3, "eating {nest.appetite(turn)} a turn", paint.faint)
+  }
+}
+
+fn draw_throat(edit frame: Frame, bird: Hornbill) {
+  frame.put(left, 9, "THROAT", paint.strong)
+  frame.put(left, 10, "(" + " ·".repeat(hornbill.throat_size) + " >", paint.faint)
+  for at, fruit in bird.throat {
+    frame.put(left + 2 + 2 * at, 10, paint.letter(fruit.species), paint.ripe(fruit.species))
+  }
+
+  if bird.throat.last() is some(top) {
+    frame.put(left, 11, "next out: {top.species.name} +{top.species.food}", paint.faint)
+  }
+}
+
+fn draw_gut(edit frame: Frame, bird: Hornbill) {
+  frame.put(left, 13, "SEEDS INSIDE", paint.strong)
+  shown = bird.gut.first_items(3)
+  for at, meal in shown {
+    species = meal.fruit.species
+    frame.put(left, 14 + at, paint.letter(species).lower_ascii(), paint.unripe(species))
+    frame.put(left + 2, 14 + at, "falls in {words.turns(meal.due_on() - bird.turn)}", paint.plain)
+  }
+
+  if bird.gut.size > shown.size {
+    frame.put(left + 2, 17, "and {bird.gut.size - shown.size} more", paint.faint)
+  }
+}
+
+pub fn draw(edit frame: Frame, game: Game) {
+  bird = game.season.bird
+  draw_family(edit frame, game.season)
+  frame.put(left, 6, "HIS STRENGTH", paint.strong)
+  if bird.is_weak() { frame.put(left + 13, 6, "weak!", paint.alarm) }
+  draw_bar(edit frame, 7, bird.energy, hornbill.max_energy)
+  draw_throat(edit frame, bird)
+  draw_gut(edit frame, bird)
+}
