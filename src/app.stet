@@ -1,4 +1,5 @@
 // The state of the interface, and what the player can do to it.
+import ./forest { Years }
 import ./game { Game }
 import ./season { Action }
 import ./words
@@ -7,7 +8,10 @@ pub const news_lines = 4
 
 pub data News { text: Text, times: Size = 1, is_urgent: Bool = false }
 
-pub data App { game: Game, news: List<News> = [] }
+// The number is how far the list is scrolled.
+pub type Page = forest | years(Years, Size)
+
+pub data App { game: Game, page: Page = :forest, news: List<News> = [] }
 
 pub fn App.new(take game: Game) -> App { App { game } }
 
@@ -26,4 +30,10 @@ pub fn App.act(edit self, action: Action) {
   for event in events {
     @tell(words.news(@game, event), is_urgent: event is :weakened | :food_ran_out | :chick_lost)
   }
+}
+
+pub fn App.pass_years(edit self) {
+  @page = :years(@game.pass_years(), 0)
+  @news.clear()
+  @tell("She seals herself into the trunk again, on three new eggs.")
 }

@@ -18,6 +18,8 @@ pub fn Game.new(number: u64) -> Game {
   Game { number, forest, season: Season.new(forest, Set()) }
 }
 
+pub fn Game.in_next_forest(self) -> Game { Game.new(@number +% 1) }
+
 pub fn Game.act(edit self, action: Action) -> List<Event> { @season.act(@forest, action) }
 
 pub fn Game.fledged(self) -> Int {

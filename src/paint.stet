@@ -5,6 +5,8 @@ import ./species { Species }
 pub const plain = Style {}
 pub const faint = Style { dim: true }
 pub const strong = Style { bold: true }
+pub const chosen = Style { bold: true, reverse: true }
+pub const good = Style { color: :green, bold: true }
 pub const alarm = Style { color: :red, bold: true }
 
 pub const ink: Color = :numbered(16)

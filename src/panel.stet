@@ -23,18 +23,25 @@ fn draw_family(edit frame: Frame, season: Season) {
   frame.put(left, 1, "FAMILY", paint.strong)
   if turn < family.hatching_turn {
     frame.put(left + 8, 1, "() ".repeat(nest.brood), paint.plain)
-    frame.put(left, 4, "hatching in {family.hatching_turn - turn}", paint.faint)
   } else {
     frame.put(left + 8, 1, "(o> ".repeat(nest.brood), Style { color: :yellow })
-    frame.put(left, 4, "fledging in {season.turns_left()}", paint.faint)
   }
 
   draw_bar(edit frame, 2, nest.food, family.max_food)
+  if season.is_over() { return }
   if nest.food == 0 {
     frame.put(left, 3, "one starves in {family.turns_to_starve - nest.hungry_turns}!", paint.alarm)
   } else {
     frame.put(left, 3, "eating {nest.appetite(turn)} a turn", paint.faint)
   }
+
+  milestone = if turn < family.hatching_turn {
+    "hatching in {family.hatching_turn - turn}"
+  } else {
+    "fledging in {season.turns_left()}"
+  }
+
+  frame.put(left, 4, milestone, paint.faint)
 }
 
 fn draw_throat(edit frame: Frame, bird: Hornbill) {

@@ -1,13 +1,14 @@
 // What the screen shows, and what each key does.
 import extra/term_ui as ui
 import extra/tui { Frame, Key }
-import ./app { App }
+import ./app { App, News }
 import ./grid { nest }
 import ./map
 import ./paint
 import ./panel
 import ./season { Action }
 import ./words
+import ./years_page
 
 const columns = 80
 const rows = 24
@@ -35,7 +36,36 @@ table action_for(key: Key, is_at_nest: Bool) -> Action? {
 }
 
 fn press(edit app: App, key: Key) {
-  if action_for(key, app.game.season.bird.spot == nest) is some(action) { app.act(action) }
+  match app.page {
+    :forest => press_in_forest(edit app, key)
+    :years(years, scroll) => {
+      app.page = if key is :enter {
+        :forest
+      } else {
+        :years(years, moved(scroll, key, years_page.last_scroll(years)))
+      }
+    }
+  }
+}
+
+// Only Enter leaves a finished season, so that a key that's still held can't skip its result.
+fn press_in_forest(edit app: App, key: Key) {
+  if app.game.is_lost() {
+    if key is :char('n') { app = App.new(app.game.in_next_forest()) }
+  } else if app.game.season.is_over() {
+    if key is :enter { app.pass_years() }
+  } else if action_for(key, app.game.season.bird.spot == nest) is some(action) {
+    app.act(action)
+  }
+}
+
+// Moves up or down a list, and stops at its ends.
+fn moved(at: Size, key: Key, last: Size) -> Size {
+  match key {
+    :up | :char('k') => max(at - 1, 0)
+    :down | :char('j') => min(at + 1, last)
+    else => at
+  }
 }
 
 fn draw_centered(edit frame: Frame, app: App) {
@@ -46,26 +76,43 @@ fn draw_centered(edit frame: Frame, app: App) {
   }
 
   var screen = Frame.new((columns, rows))
-  draw_season(edit screen, app)
+  match app.page {
+    :forest if app.game.is_lost() => years_page.draw_ending(edit screen, app.game)
+    :forest => draw_season(edit screen, app)
+    :years(years, scroll) => years_page.draw(edit screen, app.game, years, scroll)
+  }
+
   frame.put_frame((frame.columns - columns) / 2, (frame.rows - rows) / 2, screen)
 }
 
 fn draw_season(edit frame: Frame, app: App) {
   game = app.game
   frame.put(0, 0, "Figs Through the Slit", paint.strong)
-  frame.put(
-    28,
-    0,
-    "Season {game.forest.season}, turn {game.season.turn()} of {season.length}",
-    paint.plain,
-  )
+  frame.put(panel.left, 0, "{words.chicks(game.fledged())} raised", paint.plain)
   map.draw(edit frame, game)
   panel.draw(edit frame, game)
-  frame.put(0, 18, words.perch(game), paint.strong)
-  for at, news in app.news {
+  draw_news(edit frame, app.news)
+  if game.season.is_over() {
+    frame.put(28, 0, "Season {game.forest.season} is over", paint.plain)
+    frame.put(0, 18, " {words.season_result(game)} ", paint.chosen)
+    frame.put(0, 23, "enter let the years pass   q quit", paint.strong)
+  } else {
+    frame.put(
+      28,
+      0,
+      "Season {game.forest.season}, turn {game.season.turn()} of {season.length}",
+      paint.plain,
+    )
+    frame.put(0, 18, words.perch(game), paint.strong)
+    frame.put(0, 23, "arrows hop   space pick/feed   e eat   . wait   q quit", paint.faint)
+  }
+}
+
+fn draw_news(edit frame: Frame, lines: [News]) {
+  for at, news in lines {
     style = if news.is_urgent {
       paint.alarm
-    } else if at + 1 == app.news.size {
+    } else if at + 1 == lines.size {
       paint.plain
     } else {
       paint.faint
@@ -78,6 +125,4 @@ fn draw_season(edit frame: Frame, app: App) {
       style,
     )
   }
-
-  frame.put(0, rows - 1, "arrows hop   space pick/feed   e eat   . wait   q quit", paint.faint)
 }

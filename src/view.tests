@@ -1,5 +1,6 @@
 // A Session runs the view with no terminal.
 import ./game { Game }
+import ./player
 
 fn render(edit app: App, keys: Str, size: (Int, Int) = (80, 24)) -> Text {
   var session = ui.Session.new(size)
@@ -61,4 +62,44 @@ test "good spots are marked while he carries a seed, and a seedling crowds its o
   sown = screen_after(to_gap + ".".repeat(8))
   expect sown.contains("A fig seed falls where it has light and room to grow.")
   expect sown.contains("light 6 and crowding 3. Nothing would grow.")
+}
+
+// These keys sow one fig in a gap and another under leaves, and then let the brood starve.
+fn sow_and_wait() -> Text { "{to_fig}  ehhh{".".repeat(8)}elll{".".repeat(80)}" }
+
+test "a season's result stays up until Enter" {
+  screen = screen_after(sow_and_wait() + " jje")
+  expect screen.contains("Season 1 is over") and screen.contains("The brood is lost.")
+}
+
+test "a good season counts its chicks" {
+  var app = App.new(Game.new(1))
+  player.play_season(edit app.game, :forager)
+  chicks = words.chicks(app.game.season.family.brood)
+  expect render(edit app, "").contains("leads {chicks} into the light!")
+  expect render(edit app, "\r\r").contains("{chicks} raised")
+}
+
+test "the years show what became of each seed, and then the next season begins" {
+  screen = screen_after(sow_and_wait() + "\r")
+  expect screen.contains("fig 1       turn 18   3S 4W     6       0      grew into fig 10")
+  expect screen.contains(
+    "fig 1       turn 30   3S 1W     0       3      withered: it needs light 3"
+  )
+  expect screen_after(sow_and_wait() + "\r\r").contains("Season 2, turn 0 of 200")
+}
+
+test "a long list of seeds scrolls to its end" {
+  var app = App.new(Game.new(1))
+  feast = " ".repeat(8) + "e".repeat(8)
+  _ = render(edit app, to_fig + feast + " e" + ".".repeat(28) + feast + ".".repeat(30))
+  expect render(edit app, "\r").contains("↓ 1 more")
+  expect not render(edit app, "jjj").contains("more")
+  expect render(edit app, "k").contains("↓ 1 more")
+}
+
+test "when the last tree falls, n begins a new forest" {
+  var app = App.new(Game.new(1))
+  expect render(edit app, "n" + (".".repeat(80) + "\r\r").repeat(5)).contains("hornbills move on")
+  expect render(edit app, "n").contains("Season 1, turn 0") and app.game.forest.trees.size == 9
 }

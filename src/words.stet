@@ -1,7 +1,7 @@
 // How the game's things and events are put to the player.
 import ./forest { Tree }
 import ./game { Game }
-import ./grid { nest }
+import ./grid { Spot, nest }
 import ./hornbill
 import ./season { Event }
 import ./species { Species }
@@ -9,6 +9,31 @@ import ./species { Species }
 pub fn tree_name(tree: Tree) -> Text { "{tree.species.name} {tree.id}" }
 
 pub fn turns(count: Int) -> Text { count.with_noun("turn", "turns") }
+
+pub fn chicks(count: Int) -> Text { count.with_noun("chick", "chicks") }
+
+// Gives a spot in hops from the nest, as in "3N 2W".
+pub fn bearing(spot: Spot) -> Text {
+  (east, south) = (spot.x - nest.x, spot.y - nest.y)
+  var parts = List<Text>()
+  if south != 0 {
+    parts.push("{south.abs()}{if south > 0 { "S" } else { "N" }}")
+  }
+
+  if east != 0 { parts.push("{east.abs()}{if east > 0 { "E" } else { "W" }}") }
+  if parts.is_empty() { "nest" } else { parts.join(" ") }
+}
+
+expect bearing(Spot { x: 7, y: 5 }) == "3N 2W" and bearing(Spot { x: 9, y: 16 }) == "8S"
+
+pub fn season_result(game: Game) -> Text {
+  brood = game.season.family.brood
+  if brood == 0 {
+    return "The brood is lost. She breaks the seal and flies out alone."
+  }
+
+  "She chips the seal away, and leads {chicks(brood)} into the light!"
+}
 
 pub fn news(game: Game, event: Event) -> Text {
   match event {
