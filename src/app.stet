@@ -11,7 +11,7 @@ pub data News { text: Text, times: Size = 1, is_urgent: Bool = false }
 // The number is how far the list is scrolled.
 pub type Page = forest | years(Years, Size)
 
-pub data App { game: Game, page: Page = :forest, news: List<News> = [] }
+pub data App { game: Game, page: Page = :forest, news: List<News> = [], warning: Text = "" }
 
 pub fn App.new(take game: Game) -> App { App { game } }
 

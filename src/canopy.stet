@@ -1,4 +1,5 @@
 // The roof of the forest, and the gaps that let light down to the floor.
+import bytes { Bytes }
 import random { Rng }
 import ./grid { Spot, nest }
 
@@ -7,6 +8,8 @@ const open_spots = 70
 
 pub type Canopy { pub readonly gaps: Set<Spot> }
   claim not @gaps.has(nest)
+
+pub Canopy is Bytes
 
 pub fn Canopy.with_gaps(spots: [Spot]) -> Canopy {
   var canopy = Canopy { gaps: Set() }

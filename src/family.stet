@@ -1,4 +1,5 @@
 // The mother and her brood, sealed in the trunk.
+import bytes { Bytes }
 
 pub const clutch = 3
 pub const hatching_turn = 40
@@ -15,6 +16,8 @@ pub type Family {
   pub readonly brood: Brood = clutch,
   pub readonly hungry_turns: Size = 0,
 }
+
+pub Family is Bytes
 
 pub fn Family.new() -> Family { Family {} }
 

@@ -1,4 +1,5 @@
 // The feeding trees, and the canopy that they stand in.
+import bytes { Bytes }
 import random { Rng }
 import ./canopy { Canopy }
 import ./grid { Spot, nest }
@@ -54,9 +55,12 @@ pub type Forest {
   }
 
   // No two trees share a spot, so no two grew from one seed.
+  // allow(slow-guard): there are only 323 spots
   claim every later in 0..@trees.size {
     every earlier in 0..later { @trees[earlier].spot != @trees[later].spot }
   }
+
+pub Forest is Bytes
 
 pub fn Forest.without_trees(take canopy: Canopy) -> Forest { Forest { canopy } }
 

@@ -1,4 +1,5 @@
 // A whole game: the forest, the season under way, and the chicks raised so far.
+import bytes { Bytes }
 import random
 import ./forest { Forest, Prospect, Years }
 import ./hornbill { Seed }
@@ -6,11 +7,13 @@ import ./season { Action, Event, Season }
 
 pub type Game {
   // Everything that's left to chance follows from this.
-  number: u64,
+  pub readonly number: u64,
   pub readonly forest: Forest,
   pub readonly season: Season,
   fledged_earlier: Size = 0,
 }
+
+pub Game is Bytes { is_saved = true }
 
 pub fn Game.new(number: u64) -> Game {
   var rng = random.stream(number, 0)

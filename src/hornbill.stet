@@ -1,4 +1,5 @@
 // The father: where he is, and what has become of every fruit that he has picked this season.
+import bytes { Bytes }
 import ./grid { Spot, nest }
 import ./species { Species }
 
@@ -27,6 +28,7 @@ pub type Hornbill {
   claim @throat.size <= throat_size
 
   // The throat is always in the order of picking.
+  // allow(slow-guard): it holds only eight
   claim every later in 0..@throat.size {
     every earlier in 0..later { @throat[earlier].number < @throat[later].number }
   }
@@ -47,6 +49,8 @@ pub type Hornbill {
   // No seed falls early or late, and none is left inside him past its turn.
   claim every seed in @dropped { seed.fell_on == seed.eaten_on + gut_turns }
   claim every meal in @gut { meal.eaten_on <= @turn < meal.eaten_on + gut_turns }
+
+pub Hornbill is Bytes
 
 pub fn Hornbill.new() -> Hornbill { Hornbill {} }
 

@@ -1,45 +1,116 @@
-// figs
+// figs [--folder FOLDER] [--forest NUMBER]
 //
-// Plays Figs Through the Slit on the terminal.
+// Plays Figs Through the Slit on the terminal, and saves the game as it goes.
 import cli
 import io
 import screen_io { ScreenIo }
+import settings
 import terminal
 import extra/term_ui as ui
 import ./app { App }
 import ./game { Game }
+import ./save
 import ./view
 
 // Forage as a hornbill for a family sealed inside a tree.
 data Options {
-  forest: u64?,  // which forest a new game starts in (otherwise a random one)
+  folder: cli.File?,  // where the game is saved (otherwise ~/.local/share/figs)
+  forest: u64?,       // which forest a new game starts in (otherwise a random one)
 }
 
-Options is cli.Cli { forest as "--forest NUMBER" }
+Options is cli.Cli { folder as "--folder FOLDER", forest as "--forest NUMBER" }
 
 // How long the program has to finish after a signal such as SIGTERM.
 const time_to_stop = 5s
+const save_interval = 1s
 
-// Takes over the terminal, runs the view until it ends, and then puts the terminal back.
-fn run_on_screen(edit app: App) -> ui.Ending {
+type Failure { message: LogLine }
+
+// `saved` is the game that the folder holds, or the untouched new one.
+type State { app: App, saved: Game }
+
+fn save_folder(options: Options) -> Path {
+  options.folder?.path()
+    else settings.path("XDG_DATA_HOME/figs")
+    else settings.path("HOME/.local/share/figs")
+    else fail Failure { message: "HOME isn't set, so say where to save with --folder" }
+}
+
+// Two copies on one folder would overwrite each other's seasons.
+fn lock(folder: Path) -> io.Lock {
+  io.make_folders(folder)
+  io.lock("{folder}/", 0s) catch io.Error { reason: :busy, .. } {
+    fail Failure { message: "this game is already open in another window" }
+  }
+}
+
+fn open_game(folder: Path, forest: u64?) -> Game {
+  saved = save.load(folder) catch save.Damaged(_) {
+    fail Failure {
+      message: "the saved game in {folder.display()} is damaged, and was left as it is",
+    }
+  }
+
+  game = saved else return Game.new(forest else u64(Random.below(1_000_000)))
+  if forest is some(number) and number != game.number {
+    fail Failure {
+      message: "a game is under way in forest {game.number}, so give a new one its own --folder",
+    }
+  }
+
+  game
+}
+
+fn save_changes(folder: Path, edit state: State) {
+  if state.app.game != state.saved {
+    save.store(folder, state.app.game)
+    state.saved = state.app.game
+  }
+}
+
+// Play goes on after a failure, and the save is tried again.
+fn autosave(folder: Path, edit state: State) {
+  if ui.every("save", save_interval) {
+    state.app.warning.clear()
+    save_changes(folder, edit state) catch e { state.app.warning = "Not saved: {e}" }
+  }
+}
+
+fn run(options: Options) -> ui.Ending {
+  folder = save_folder(options)
+  _lock = lock(folder)
+  game = open_game(folder, options.forest)
+  var state = State { app: App.new(game), saved: game }
   (ending, received) = terminal.full_screen(time_to_stop, screen => with ScreenIo = screen.io() {
     ui.run(
-      edit app,
+      edit state,
       ui.Options { uses_mouse: false },
-      (edit draft, edit provider) => with ui.View = edit provider { view.show(edit draft) },
+      (edit draft, edit provider) => with ui.View = edit provider {
+        view.show(edit draft.app)
+        autosave(folder, edit draft)
+      },
     )
-  })
+  }) catch e {
+    fail Failure { message: "can't use the terminal: {e}" }
+  }
 
   // If a signal stopped the program, it exits by that signal once main has returned.
   if received is some(signal) { Signals.exit_with_signal(signal) }
+  save_changes(folder, edit state) catch e {
+    fail Failure { message: "the last moves weren't saved: {e}" }
+  }
+
   ending
 }
 
 fn main() -> u8 {
   options = cli.read<Options>("figs") catch e { return cli.report(e) }
-  var app = App.new(Game.new(options.forest else Random.bytes(8).load_le64(0)))
-  ending = run_on_screen(edit app) catch e {
-    return io.report(1, "figs: can't use the terminal: {e}")
+  ending = run(options) catch e {
+    return match e {
+      Failure(failure) => io.report(1, "figs: {failure.message}")
+      io.Error(error) => io.report(1, "figs: {error}")
+      settings.Invalid(error) => io.report(2, "figs: {error}")
+    }
   }
 
   match ending {

@@ -1,9 +1,10 @@
 // These tests run the real main on a fake terminal. Time is simulated, so waiting takes no time.
 import sockets { FakeSignals }
-import system { FakeEnv, FakeLog, FakeStdin, FakeStdout }
+import system { FakeDisk, FakeEnv, FakeLog, FakeStdin, FakeStdout }
 import unix { FakeTerminal }
 
-with Env = FakeEnv.new(),
+with Env = FakeEnv { vars: Map(), arguments: ["--folder", "home", "--forest", "1"] },
+  Fs, Disk, FileInfo, FileControl = FakeDisk.new(),
   Log = FakeLog.new(),
   Signals = FakeSignals.new(),
   Stdin = FakeStdin { input: [], stays_open: true },
@@ -35,4 +36,41 @@ test "the terminal is put back after SIGTERM" {
 test "it says so if there's no terminal" {
   Terminal.attached = false
   expect main() == 1 and Log.lines.any(line => line.contains("can't use the terminal"))
+}
+
+fn saved_turn() -> Size? { save.load("home")?.season.turn() }
+
+test "the game is saved however it ends, and goes on from there" {
+  run_as_written()
+  Stdin.after(100ms, "..q")
+  expect main() == 0 and saved_turn() == 2
+  Stdin.after(100ms, ".\x03")
+  expect main() == 130 and saved_turn() == 3
+  Stdin.after(100ms, ".")
+  Signals.after(200ms, :term)
+  _ = main()
+  expect saved_turn() == 4
+}
+
+test "a damaged save is left alone" {
+  run_as_written()
+  Fs.files["home/forest.save"] = copy "shopping list".bytes
+  expect main() == 1 and Fs.files["home/forest.save"] == "shopping list"
+  expect Log.lines.any(line => line.contains("damaged"))
+}
+
+test "asking for another forest doesn't replace the saved one" {
+  run_as_written()
+  io.make_folders("home")
+  save.store("home", Game.new(2))
+  expect main() == 1 and save.load("home") == Game.new(2)
+}
+
+test "a full disk is reported on the screen and at the end" {
+  run_as_written()
+  Fs.free_bytes = 0
+  Stdin.after(100ms, ".")
+  Stdin.after(3s, "q")
+  expect main() == 1 and Stdout.out.contains("saved:")
+  expect Log.lines.any(line => line.contains("weren't saved"))
 }

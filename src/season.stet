@@ -1,4 +1,5 @@
 // One nesting season, a turn at a time.
+import bytes { Bytes }
 import ./family { Family }
 import ./forest { Forest, Tree, TreeId }
 import ./grid { Direction, Spot, nest }
@@ -43,6 +44,8 @@ pub type Season {
   // The trees whose timing he knows.
   pub readonly learned: Set<TreeId>,
 }
+
+pub Season is Bytes
 
 pub fn Season.new(forest: Forest, take learned: Set<TreeId>) -> Season {
   var season = Season {

@@ -82,6 +82,7 @@ fn draw_centered(edit frame: Frame, app: App) {
     :years(years, scroll) => years_page.draw(edit screen, app.game, years, scroll)
   }
 
+  if not app.warning.is_empty() { screen.put(0, 0, app.warning.pad_end(columns), paint.alarm) }
   frame.put_frame((frame.columns - columns) / 2, (frame.rows - rows) / 2, screen)
 }
 

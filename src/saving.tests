@@ -1,0 +1,31 @@
+// These tests run whole copies of the program on a simulated machine.
+import extra/tui
+import server/scenarios { HostProcess, becomes_true, start_command }
+import ./main
+
+fn shows(copy_of_game: HostProcess, text: Str) -> Bool {
+  becomes_true(1s, () => {
+    var pane = tui.Pane.new(80, 24, 0)
+    _ = pane.push(copy_of_game.terminal_output().bytes)
+    pane.frame(0).text().contains(text)
+  })
+}
+
+fn start() -> HostProcess {
+  start_command("--folder home --forest 1", has_terminal: true)
+}
+
+test "a second copy is refused, and a kill loses nothing that's over a second old" with scenarios {
+  scenarios.run(main.main, autostart: false, () => {
+    first = start()
+    first.type_text("...")
+    expect shows(first, "turn 3 of")
+
+    second = start()
+    expect second.wait_for_exit(1s) == 1 and shows(second, "already open")
+
+    expect first.wait_for_exit(1500ms) is none
+    first.signal(:kill)
+    expect shows(start(), "turn 3 of")
+  })
+}

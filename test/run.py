@@ -1,0 +1,57 @@
+#!/usr/bin/env python3
+"""Types into the built program, PROGRAM, on a terminal of its own, with this folder as its home."""
+import fcntl
+import os
+import pty
+import re
+import select
+import struct
+import subprocess
+import termios
+
+
+def play(steps):
+    """Types each step's keys, waits for its text to be drawn, and then quits."""
+    terminal, child_end = pty.openpty()
+    fcntl.ioctl(terminal, termios.TIOCSWINSZ, struct.pack("HHHH", 24, 80, 0, 0))
+    game = subprocess.Popen(
+        [os.environ["PROGRAM"], "--forest", "1"],
+        stdin=child_end,
+        stdout=child_end,
+        env={"HOME": os.getcwd(), "TERM": "xterm-256color"},
+    )
+    os.close(child_end)
+
+    def read():
+        assert select.select([terminal], [], [], 30)[0], "it stopped drawing"
+        try:
+            return os.read(terminal, 65536)
+        except OSError:
+            return b""
+
+    try:
+        for keys, text in steps:
+            # Ctrl-L redraws everything. Spaces are ignored, since most are drawn as cursor moves.
+            os.write(terminal, keys.encode() + b"\x0c" if keys else b"")
+            drawn = b""
+            while text.replace(" ", "").encode() not in re.sub(rb"\x1b\[[0-9;?]*[A-Za-z]| ", b"", drawn):
+                more = read()
+                assert more, f"it ended without showing {text!r}"
+                drawn += more
+
+        os.write(terminal, b"q")
+        while read():
+            pass
+        assert game.wait(30) == 0
+    finally:
+        game.kill()
+
+
+# Pick two figs and eat one, then quit with its seed still inside him.
+play([("", "Season 1, turn 0"), ("jjjh  ehhh", "falls in 8 turns")])
+assert os.path.exists(".local/share/figs/forest.save")
+
+# The seed falls in a gap on time, grows, and is the last tree standing.
+idle_season = "." * 80 + "\r"
+play([("", "falls in 8 turns"), (idle_season, "grew into fig 10"), ("\r", "Season 2, turn 0")])
+play([("", "Season 2, turn 0"), ((idle_season + "\r") * 5, "In 6 seasons here they raised 0 chicks")])
