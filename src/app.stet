@@ -8,8 +8,10 @@ pub const news_lines = 4
 
 pub data News { text: Text, times: Size = 1, is_urgent: Bool = false }
 
-// The number is how far the list is scrolled.
-pub type Page = forest | years(Years, Size)
+pub type Page =
+  | forest
+  | years(Years, Size)  // with how far its list is scrolled
+  | almanac(Size)       // with the position of the chosen tree
 
 pub data App { game: Game, page: Page = :forest, news: List<News> = [], warning: Text = "" }
 

@@ -101,6 +101,17 @@ pub fn Forest.new(edit rng: Rng) -> Forest {
 
 pub fn Forest.tree_at(self, spot: Spot) -> Tree? { @trees.first_where(tree => tree.spot == spot) }
 
+// Returns the tree, then the one that bore its seed, and so on back to old growth.
+pub fn Forest.lineage(self, tree: Tree) -> List<Tree> {
+  known = Map.of(@trees + @fallen, each => (each.id, each))
+  var line: List<Tree> = [tree]
+  while line[line.size - 1].origin is :sown(_, seed) {
+    line.push(known.get(seed.fruit.tree) else panic("every tree is standing or fallen"))
+  }
+
+  line
+}
+
 // A tree adds 3 on its own spot, 2 at one hop and 1 at two hops.
 pub fn Forest.crowding(self, spot: Spot) -> Int {
   @trees.sum(tree => max(3 - tree.spot.hops_to(spot), 0))

@@ -96,3 +96,25 @@ test "the forecast for a seed is what the years bring" (number: u64) {
   forecast = game.season.bird.dropped.map(seed => game.prospect_of(seed) is :suitable)
   expect game.pass_years().fates.map(fate => fate.tree is not none) == forecast
 }
+
+test "through a long game, every tree traces back through dropped seeds to old growth" {
+  set_time_limit(120s)
+  var game = Game.new(1), dropped = List<(Size, Seed)>()
+  for _ in 0..40 {
+    player.play_season(edit game, :gardener)
+    for seed in game.season.bird.dropped { dropped.push((game.forest.season, seed)) }
+    _ = game.pass_years()
+    expect game.forest.trees.all(tree => not game.forest.canopy.is_gap(tree.spot))
+  }
+
+  all_trees = game.forest.trees + game.forest.fallen
+  expect game.forest.trees.size > 0
+    and Set.of(all_trees.map(tree => tree.id)).size == all_trees.size
+  for tree in all_trees {
+    line = game.forest.lineage(tree)
+    expect line[line.size - 1].id <= 9 and line.all(elder => elder.species == tree.species)
+    if tree.origin is :sown(season, seed) {
+      _ = dropped.remove(dropped.find((season, seed)) else panic("no unused seed gave {tree.id}"))
+    }
+  }
+}

@@ -1,6 +1,7 @@
 // What the screen shows, and what each key does.
 import extra/term_ui as ui
 import extra/tui { Frame, Key }
+import ./almanac
 import ./app { App, News }
 import ./grid { nest }
 import ./map
@@ -38,6 +39,13 @@ table action_for(key: Key, is_at_nest: Bool) -> Action? {
 fn press(edit app: App, key: Key) {
   match app.page {
     :forest => press_in_forest(edit app, key)
+    :almanac(selected) => {
+      app.page = if key is :char('t') | :escape | :enter {
+        :forest
+      } else {
+        :almanac(moved(selected, key, app.game.forest.trees.size - 1))
+      }
+    }
     :years(years, scroll) => {
       app.page = if key is :enter {
         :forest
@@ -52,6 +60,8 @@ fn press(edit app: App, key: Key) {
 fn press_in_forest(edit app: App, key: Key) {
   if app.game.is_lost() {
     if key is :char('n') { app = App.new(app.game.in_next_forest()) }
+  } else if key is :char('t') {
+    app.page = :almanac(0)
   } else if app.game.season.is_over() {
     if key is :enter { app.pass_years() }
   } else if action_for(key, app.game.season.bird.spot == nest) is some(action) {
@@ -79,6 +89,7 @@ fn draw_centered(edit frame: Frame, app: App) {
   match app.page {
     :forest if app.game.is_lost() => years_page.draw_ending(edit screen, app.game)
     :forest => draw_season(edit screen, app)
+    :almanac(selected) => almanac.draw(edit screen, app.game, selected)
     :years(years, scroll) => years_page.draw(edit screen, app.game, years, scroll)
   }
 
@@ -96,7 +107,7 @@ fn draw_season(edit frame: Frame, app: App) {
   if game.season.is_over() {
     frame.put(28, 0, "Season {game.forest.season} is over", paint.plain)
     frame.put(0, 18, " {words.season_result(game)} ", paint.chosen)
-    frame.put(0, 23, "enter let the years pass   q quit", paint.strong)
+    frame.put(0, 23, "enter let the years pass   t trees   q quit", paint.strong)
   } else {
     frame.put(
       28,
@@ -105,7 +116,12 @@ fn draw_season(edit frame: Frame, app: App) {
       paint.plain,
     )
     frame.put(0, 18, words.perch(game), paint.strong)
-    frame.put(0, 23, "arrows hop   space pick/feed   e eat   . wait   q quit", paint.faint)
+    frame.put(
+      0,
+      23,
+      "arrows hop   space pick/feed   e eat   . wait   t trees   q quit",
+      paint.faint,
+    )
   }
 }
 

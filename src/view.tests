@@ -103,3 +103,17 @@ test "when the last tree falls, n begins a new forest" {
   expect render(edit app, "n" + (".".repeat(80) + "\r\r").repeat(5)).contains("hornbills move on")
   expect render(edit app, "n").contains("Season 1, turn 0") and app.game.forest.trees.size == 9
 }
+
+test "the almanac traces a new tree to its seed, and takes no time" {
+  keys = sow_and_wait() + "\r\rt"
+  screen = screen_after(keys + "j".repeat(20))
+  expect screen.contains("fig 10, 3S 4W of the nest. It has 4 more seasons.")
+  expect screen.contains("fruit 2 of season 1, eaten on turn 6 and dropped on turn 18.")
+  expect screen.contains("Its line: fig 10 ← fig 1")
+  expect screen_after(keys + "jk.t").contains("Season 2, turn 0 of 200")
+}
+
+test "the almanac tells only the timing that he has learned" {
+  expect screen_after("t").contains("It bears 9 fruits on turns 0, 50 and so on")
+  expect screen_after("tj").contains("He hasn't learned when it ripens.")
+}
