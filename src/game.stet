@@ -29,6 +29,7 @@ pub fn Game.fledged(self) -> Int {
   @fledged_earlier + if @season.is_over() { @season.family.brood } else { 0 }
 }
 
+pub fn Game.is_untouched(self) -> Bool { @forest.season == 1 and @season.turn() == 0 }
 pub fn Game.is_lost(self) -> Bool { @forest.trees.is_empty() }
 
 // The forest that the next seed to fall will be judged against.

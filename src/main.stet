@@ -81,6 +81,7 @@ fn run(options: Options) -> ui.Ending {
   _lock = lock(folder)
   game = open_game(folder, options.forest)
   var state = State { app: App.new(game), saved: game }
+  if game.is_untouched() { state.app.page = :help }
   (ending, received) = terminal.full_screen(time_to_stop, screen => with ScreenIo = screen.io() {
     ui.run(
       edit state,

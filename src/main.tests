@@ -14,7 +14,7 @@ with Env = FakeEnv { vars: Map(), arguments: ["--folder", "home", "--forest", "1
 test "q quits, and the terminal is put back" {
   // If the q were lost, the program would rightly keep running.
   run_as_written()
-  Stdin.after(1s, ".")
+  Stdin.after(1s, "\r.")
   Stdin.after(2s, "q")
   expect main() == 0 and Terminal.mode is :normal
   expect Stdout.out.contains("Figs Through the Slit")
@@ -42,7 +42,7 @@ fn saved_turn() -> Size? { save.load("home")?.season.turn() }
 
 test "the game is saved however it ends, and goes on from there" {
   run_as_written()
-  Stdin.after(100ms, "..q")
+  Stdin.after(100ms, "\r..q")
   expect main() == 0 and saved_turn() == 2
   Stdin.after(100ms, ".\x03")
   expect main() == 130 and saved_turn() == 3
@@ -69,7 +69,7 @@ test "asking for another forest doesn't replace the saved one" {
 test "a full disk is reported on the screen and at the end" {
   run_as_written()
   Fs.free_bytes = 0
-  Stdin.after(100ms, ".")
+  Stdin.after(100ms, "\r.")
   Stdin.after(3s, "q")
   expect main() == 1 and Stdout.out.contains("saved:")
   expect Log.lines.any(line => line.contains("weren't saved"))

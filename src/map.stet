@@ -21,7 +21,7 @@ pub const monkey = Style { color: paint.ink, background: :numbered(252), bold: t
 const leaves = ["♣  ", " ♠ ", "  ♣", " ♣ ", "♠ ♣", " ♣♣", "♠  "]
 
 // The steps are the light that the three species need.
-table floor_color(light: Size) -> Color {
+pub table floor_color(light: Size) -> Color {
   0     => :numbered(22)
   1..=2 => :numbered(58)
   3..=4 => :numbered(100)

@@ -18,7 +18,7 @@ fn start() -> HostProcess {
 test "a second copy is refused, and a kill loses nothing that's over a second old" with scenarios {
   scenarios.run(main.main, autostart: false, () => {
     first = start()
-    first.type_text("...")
+    first.type_text("\r...")
     expect shows(first, "turn 3 of")
 
     second = start()

@@ -4,6 +4,7 @@ import extra/tui { Frame, Key }
 import ./almanac
 import ./app { App, News }
 import ./grid { nest }
+import ./help_page
 import ./map
 import ./paint
 import ./panel
@@ -39,6 +40,7 @@ table action_for(key: Key, is_at_nest: Bool) -> Action? {
 fn press(edit app: App, key: Key) {
   match app.page {
     :forest => press_in_forest(edit app, key)
+    :help => if key is :char('?') | :escape | :enter { app.page = :forest }
     :almanac(selected) => {
       app.page = if key is :char('t') | :escape | :enter {
         :forest
@@ -60,6 +62,8 @@ fn press(edit app: App, key: Key) {
 fn press_in_forest(edit app: App, key: Key) {
   if app.game.is_lost() {
     if key is :char('n') { app = App.new(app.game.in_next_forest()) }
+  } else if key is :char('?') {
+    app.page = :help
   } else if key is :char('t') {
     app.page = :almanac(0)
   } else if app.game.season.is_over() {
@@ -89,6 +93,7 @@ fn draw_centered(edit frame: Frame, app: App) {
   match app.page {
     :forest if app.game.is_lost() => years_page.draw_ending(edit screen, app.game)
     :forest => draw_season(edit screen, app)
+    :help => help_page.draw(edit screen)
     :almanac(selected) => almanac.draw(edit screen, app.game, selected)
     :years(years, scroll) => years_page.draw(edit screen, app.game, years, scroll)
   }
@@ -119,7 +124,7 @@ fn draw_season(edit frame: Frame, app: App) {
     frame.put(
       0,
       23,
-      "arrows hop   space pick/feed   e eat   . wait   t trees   q quit",
+      "arrows hop   space pick/feed   e eat   . wait   t trees   ? help   q quit",
       paint.faint,
     )
   }

@@ -117,3 +117,19 @@ test "the almanac tells only the timing that he has learned" {
   expect screen_after("t").contains("It bears 9 fruits on turns 0, 50 and so on")
   expect screen_after("tj").contains("He hasn't learned when it ripens.")
 }
+
+test "help gives the rules, and takes no time" {
+  expect screen_after("?").contains("light 7 or more, crowding at most 0")
+  expect screen_after("?..j\r") == screen_after("")
+}
+
+test "any keys can be held down on any page" (number: u64, presses: List<(u8, u8)>) {
+  set_time_limit(120s)
+  keys: List<Key> =
+    "hjkl e.t?né".char_list().map(char => Key.char(char)) + [:enter, :escape, :up, :down]
+  var app = App.new(Game.new(number))
+  for (key, times) in presses.first_items(30) {
+    for _ in 0..=times { press(edit app, keys[Int(key) % keys.size]) }
+    expect render(edit app, "").contains("q quit")
+  }
+}

@@ -48,7 +48,7 @@ def play(steps):
 
 
 # Pick two figs and eat one, then quit with its seed still inside him.
-play([("", "Season 1, turn 0"), ("jjjh  ehhh", "falls in 8 turns")])
+play([("", "Your mate is sealed"), ("\r", "Season 1, turn 0"), ("jjjh  ehhh", "falls in 8 turns")])
 assert os.path.exists(".local/share/figs/forest.save")
 
 # The seed falls in a gap on time, grows, and is the last tree standing.
