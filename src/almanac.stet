@@ -28,7 +28,7 @@ fn prospects(game: Game, tree: Tree) -> Text {
 fn origin(tree: Tree) -> Text {
   match tree.origin {
     :old_growth => "It's old growth, and was here before him."
-    :sown(season, seed) => "It grew from fruit {seed.fruit.number} of season {season}, eaten on turn {seed.eaten_on} and dropped on turn {seed.fell_on}."
+    :sown(season, seed) => "Its seed: fruit {seed.fruit.number} of season {season}, eaten on turn {seed.eaten_on}, dropped on turn {seed.fell_on}."
   }
 }
 

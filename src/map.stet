@@ -99,5 +99,6 @@ pub fn draw(edit frame: Frame, game: Game) {
   for tree in game.forest.trees { put(edit frame, tree.spot, crown(game, tree)) }
   for troop in game.season.troops { put(edit frame, troop.spot, troop_mark(game, troop)) }
   put(edit frame, nest, trunk)
-  put(edit frame, game.season.bird.spot, bird)
+  perch = game.season.bird.spot
+  put(edit frame, perch, if perch == nest { Run { ..trunk, text: "[@]" } } else { bird })
 }

@@ -146,7 +146,10 @@ fn Season.end_turn(edit self, forest: Forest, edit events: List<Event>) {
 
   // When the season ends he roosts where he is, and his last seeds fall there.
   if @is_over() {
-    while not @bird.gut.is_empty() { @bird.end_turn() }
+    while not @bird.gut.is_empty() {
+      @bird.end_turn()
+      @ripen(forest)
+    }
   }
 
   for seed in @bird.dropped[seeds_before..] { events.push(:dropped(seed)) }

@@ -94,3 +94,14 @@ test "he gets first pick of a tree that he shares with monkeys" {
   expect season.repeat(3, :pick) fails :no_fruit
   expect season.bird.throat.size == 2 and season.troops[0].eaten == 1
 }
+
+test "the trees keep their timing while he roosts" {
+  var season = start()
+  season.repeat(1, :hop(:east))
+  season.repeat(1, :pick)
+  season.repeat(77, :wait)
+  var late_fig = two_trees()
+  late_fig.add_old_growth(:fig, Spot { x: 0, y: 0 }, 91, 1)
+  _ = season.act(late_fig, :eat)
+  expect season.turn() == 91 and season.fruit_at(Spot { x: 0, y: 0 }) == 9
+}

@@ -108,7 +108,7 @@ test "the almanac traces a new tree to its seed, and takes no time" {
   keys = sow_and_wait() + "\r\rt"
   screen = screen_after(keys + "j".repeat(20))
   expect screen.contains("fig 10, 3S 4W of the nest. It has 4 more seasons.")
-  expect screen.contains("fruit 2 of season 1, eaten on turn 6 and dropped on turn 18.")
+  expect screen.contains("fruit 2 of season 1, eaten on turn 6, dropped on turn 18.")
   expect screen.contains("Its line: fig 10 ← fig 1")
   expect screen_after(keys + "jk.t").contains("Season 2, turn 0 of 200")
 }
@@ -132,4 +132,8 @@ test "any keys can be held down on any page" (number: u64, presses: List<(u8, u8
     for _ in 0..=times { press(edit app, keys[Int(key) % keys.size]) }
     expect render(edit app, "").contains("q quit")
   }
+}
+
+test "the nest can be seen while he's at it" {
+  expect screen_after("").contains("[@]") and screen_after("l").contains(`[|]\@/`)
 }

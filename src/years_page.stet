@@ -11,7 +11,7 @@ fn outcome(fate: Fate) -> Text {
   species = fate.seed.fruit.species
   if fate.tree is some(tree) { return "grew into {words.tree_name(tree)}" }
   if fate.light < species.min_light { return "withered: it needs light {species.min_light}" }
-  "choked: it bears crowding {species.max_crowding}"
+  "choked by other trees"
 }
 
 pub fn last_scroll(years: Years) -> Size { max(years.fates.size - list_rows, 0) }
