@@ -46,3 +46,24 @@ test "a crash, a power cut or a failing disk leaves the old game or the new one"
   found = load("home")
   expect found == earlier or found == later
 }
+
+// The first release wrote these. A type's claims are tested as it's read, so a new claim that's too
+// strict would lock a player out of their forest.
+const mid_season: [u8] = embed "golden/mid_season.save"
+const season_over: [u8] = embed "golden/season_over.save"
+
+test "the first release's save resumes partway through a season" {
+  game = decode(mid_season) else panic("it can't be read")
+  bird = game.season.bird
+  expect (game.number, game.forest.season, bird.turn) == (1, 2, 23)
+  expect bird.throat.map(fruit => fruit.number) == [1, 2] and game.season.family.food == 66
+  expect bird.gut.map(meal => meal.eaten_on) == [12, 22] and bird.dropped.size == 1
+  expect game.forest.trees.map(tree => tree.id) == [1, 2, 3, 4, 6, 7, 8, 9, 10]
+}
+
+test "the first release's save resumes at the end of a season" {
+  var game = decode(season_over) else panic("it can't be read")
+  expect game.season.is_over()
+  expect game.pass_years().fates.map(fate => (fate.seed.fell_on, fate.tree?.id))
+    == [(18, 10), (30, none)]
+}
