@@ -50,7 +50,21 @@ pub type Hornbill {
   claim every seed in @dropped { seed.fell_on == seed.eaten_on + gut_turns }
   claim every meal in @gut { meal.eaten_on <= @turn < meal.eaten_on + gut_turns }
 
+  // His gut is in the order of eating.
+  // allow(slow-guard): he eats at most once a turn, so it holds only twelve
+  claim every later in 0..@gut.size {
+    every earlier in 0..later { @gut[earlier].eaten_on <= @gut[later].eaten_on }
+  }
+
+  // Only eating adds a meal, and nothing removes one or changes when it was eaten.
+  claim every method except [swallow] { meals(@dropped, @gut) == meals(old @dropped, old @gut) }
+
 pub Hornbill is Bytes
+
+// All that he has eaten this season, in order, whether or not its seed has fallen yet.
+pub spec fn meals(dropped: [Seed], gut: [Meal]) -> [Meal] {
+  dropped.map(seed => Meal { fruit: seed.fruit, eaten_on: seed.eaten_on }) + gut
+}
 
 pub fn Hornbill.new() -> Hornbill { Hornbill {} }
 
@@ -117,6 +131,7 @@ pub fn Hornbill.end_turn(edit self) {
 
   @turn += 1
   @energy = max(@energy - 1, 0)
+  proof due_meals_come_first(@gut, @turn)
   falling = @gut.filter(meal => meal.due_on() == @turn)
   @gut = @gut.filter(meal => meal.due_on() != @turn)
   @dropped += falling.map(meal => Seed {
@@ -125,4 +140,23 @@ pub fn Hornbill.end_turn(edit self) {
     fell_on: @turn,
     spot: @spot,
   })
+
+  prove meals(@dropped, []) == meals(old @dropped, []) + falling
+}
+
+proof fn due_meals_come_first(gut: [Meal], turn: Int) {
+  require every later in 0..gut.size {
+    every earlier in 0..later { gut[earlier].eaten_on <= gut[later].eaten_on }
+  }
+
+  require every meal in gut { turn <= meal.due_on() }
+  claim gut.filter(meal => meal.due_on() == turn) + gut.filter(meal => meal.due_on() != turn) == gut
+
+  if gut.size == 0 { return }
+  if gut[0].due_on() == turn {
+    due_meals_come_first(gut[1..], turn)
+  } else {
+    filter_none(gut, meal => meal.due_on() == turn)
+    filter_all(gut, meal => meal.due_on() != turn)
+  }
 }
