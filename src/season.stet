@@ -5,6 +5,7 @@ import ./forest { Forest, Tree, TreeId }
 import ./grid { Direction, Spot, nest }
 import ./hornbill { Fruit, Hornbill, Seed }
 import ./monkeys { Troop }
+import ./rules
 
 pub const length = 200
 
@@ -72,7 +73,10 @@ pub fn Season.fruit_at(self, spot: Spot) -> Size { @crops.get(spot) else 0 }
 pub fn Season.can_see(self, spot: Spot) -> Bool { @bird.spot.hops_to(spot) <= sight }
 
 pub fn Season.act(edit self, forest: Forest, action: Action) -> List<Event> {
+  claim succeeds == rules.is_possible(old self, forest, action)
   claim if fails { identical(self, old self) }
+  claim if succeeds { rules.throat_is_a_stack(old self, self, forest, action) }
+  claim if succeeds { rules.fruit_goes_one_way(old self, self, action) }
 
   if @is_over() { fail Refusal.season_over }
   var events = List<Event>()

@@ -1,0 +1,75 @@
+// What one action may do to a season. `was` is the season before it, and `now` is the season after.
+//
+// This is only for claims. It spells out the game's numbers and shares no helpers with the code
+// that it judges, so that one slip can't change both.
+import ./forest { Forest }
+import ./grid { Direction, Spot }
+import ./hornbill { Fruit, Meal, meals }
+import ./season { Action, Season }
+
+spec fn has_ended(season: Season) -> Bool { season.bird.turn >= 200 or season.family.brood == 0 }
+
+spec fn hanging(season: Season, spot: Spot) -> Int { season.crops.get(spot) else 0 }
+
+spec fn worth(fruit: Fruit) -> Int {
+  match fruit.species {
+    :fig => 9
+    :laurel => 14
+    :nutmeg => 22
+  }
+}
+
+spec fn next_to(spot: Spot, direction: Direction) -> (Int, Int) {
+  match direction {
+    :north => (spot.x, spot.y - 1)
+    :east => (spot.x + 1, spot.y)
+    :south => (spot.x, spot.y + 1)
+    :west => (spot.x - 1, spot.y)
+  }
+}
+
+pub spec fn is_possible(was: Season, forest: Forest, action: Action) -> Bool {
+  bird = was.bird
+  not has_ended(was) and match action {
+    :hop(direction) => {
+      (x, y) = next_to(bird.spot, direction)
+      0 <= x < 19 and 0 <= y < 17
+    }
+    :pick => bird.throat.size < 8
+      and hanging(was, bird.spot) > 0
+      and forest.trees.any(tree => tree.spot == bird.spot)
+    :pass => bird.spot == Spot { x: 9, y: 8 }
+      and bird.throat.last() is some(fruit)
+      and was.family.food + worth(fruit) <= 200
+    :eat => bird.throat.size > 0
+    :wait => true
+  }
+}
+
+// A pick goes on top of his throat, and is from the tree that he's in. Passing or eating takes the
+// top fruit off, and no other action touches any.
+pub spec fn throat_is_a_stack(was: Season, now: Season, forest: Forest, action: Action) -> Bool {
+  (before, after) = (was.bird.throat, now.bird.throat)
+  match action {
+    :pick => after.last() is some(fruit)
+      and after == before + [fruit]
+      and fruit.number == was.bird.picked + 1
+      and forest.trees.any(
+        tree => (tree.id, tree.species, tree.spot) == (fruit.tree, fruit.species, was.bird.spot)
+      )
+    :pass | :eat => before.last() is some(fruit) and before == after + [fruit]
+    :hop(_) | :wait => after == before
+  }
+}
+
+// The top fruit goes to the family if he passes it, and is this turn's meal if he eats it.
+pub spec fn fruit_goes_one_way(was: Season, now: Season, action: Action) -> Bool {
+  top = was.bird.throat.last_items(1)
+  passed = if action is :pass { top } else { [] }
+  eaten = if action is :eat { top } else { [] }
+  now.bird.picked == was.bird.picked + (if action is :pick { 1 } else { 0 })
+    and now.bird.passed == was.bird.passed + passed
+    and meals(now.bird.dropped, now.bird.gut)
+      == meals(was.bird.dropped, was.bird.gut)
+        + eaten.map(fruit => Meal { fruit, eaten_on: was.bird.turn })
+}
