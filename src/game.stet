@@ -12,6 +12,8 @@ pub type Game {
   pub readonly season: Season,
   fledged_earlier: Size = 0,
 }
+  // The years can't pass while a seed is still inside him.
+  claim if @season.is_over() { @season.bird.gut.is_empty() }
 
 pub Game is Bytes { is_saved = true }
 

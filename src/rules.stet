@@ -73,3 +73,60 @@ pub spec fn fruit_goes_one_way(was: Season, now: Season, action: Action) -> Bool
       == meals(was.bird.dropped, was.bird.gut)
         + eaten.map(fruit => Meal { fruit, eaten_on: was.bird.turn })
 }
+
+spec fn must_rest(was: Season, action: Action) -> Bool {
+  action is :hop(_) and was.bird.energy == 0
+}
+
+// The coming turn is the 200th, or the one on which the last chick starves.
+spec fn is_last_turn(was: Season) -> Bool {
+  family = was.family
+  was.bird.turn == 199 or (family.brood == 1 and family.food == 0 and family.hungry_turns >= 9)
+}
+
+// If the season ends while he's resting, he never makes the hop.
+spec fn roosts_first(was: Season, action: Action) -> Bool {
+  must_rest(was, action) and is_last_turn(was)
+}
+
+spec fn turns_taken(was: Season, action: Action) -> Int {
+  if must_rest(was, action) and not is_last_turn(was) { 2 } else { 1 }
+}
+
+// Only a hop moves him, and by one spot.
+pub spec fn he_moves_as_told(was: Season, now: Season, action: Action) -> Bool {
+  if action is :hop(direction) and not roosts_first(was, action) {
+    (now.bird.spot.x, now.bird.spot.y) == next_to(was.bird.spot, direction)
+  } else {
+    now.bird.spot == was.bird.spot
+  }
+}
+
+// Once the season has ended, the clock runs on only while he waits for his last seeds.
+pub spec fn the_clock_keeps_time(was: Season, now: Season, action: Action) -> Bool {
+  played = was.bird.turn + turns_taken(was, action)
+  if played >= 200 or now.family.brood == 0 {
+    played <= now.bird.turn < played + 12
+  } else {
+    now.bird.turn == played
+  }
+}
+
+// A seed is inside him for just 12 turns, and none is left there when the season has ended.
+pub spec fn seeds_fall_on_time(now: Season) -> Bool {
+  (every seed in now.bird.dropped { seed.fell_on == seed.eaten_on + 12 })
+    and (every meal in now.bird.gut { now.bird.turn < meal.eaten_on + 12 })
+    and (now.bird.gut.size == 0 or not has_ended(now))
+}
+
+// Seeds on the ground stay as they are. A new one lands where the action leaves him, unless it
+// falls while he's resting before a hop.
+pub spec fn seeds_land_under_him(was: Season, now: Season, action: Action) -> Bool {
+  now.bird.dropped.starts_with(was.bird.dropped)
+    and every at in was.bird.dropped.size..now.bird.dropped.size {
+      seed = now.bird.dropped[at]
+      is_resting = must_rest(was, action) and seed.fell_on == was.bird.turn + 1
+      was.bird.turn < seed.fell_on <= now.bird.turn
+        and seed.spot == if is_resting { was.bird.spot } else { now.bird.spot }
+    }
+}

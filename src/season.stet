@@ -3,7 +3,7 @@ import bytes { Bytes }
 import ./family { Family }
 import ./forest { Forest, Tree, TreeId }
 import ./grid { Direction, Spot, nest }
-import ./hornbill { Fruit, Hornbill, Seed }
+import ./hornbill { Fruit, Hornbill, Seed, meals }
 import ./monkeys { Troop }
 import ./rules
 
@@ -77,6 +77,10 @@ pub fn Season.act(edit self, forest: Forest, action: Action) -> List<Event> {
   claim if fails { identical(self, old self) }
   claim if succeeds { rules.throat_is_a_stack(old self, self, forest, action) }
   claim if succeeds { rules.fruit_goes_one_way(old self, self, action) }
+  claim if succeeds { rules.he_moves_as_told(old self, self, action) }
+  claim if succeeds { rules.the_clock_keeps_time(old self, self, action) }
+  claim if succeeds { rules.seeds_fall_on_time(self) }
+  claim if succeeds { rules.seeds_land_under_him(old self, self, action) }
 
   if @is_over() { fail Refusal.season_over }
   var events = List<Event>()
@@ -134,6 +138,21 @@ fn Season.pass(edit self) -> Fruit {
 }
 
 fn Season.end_turn(edit self, forest: Forest, edit events: List<Event>) {
+  claim @bird.spot == old @bird.spot and @bird.picked == old @bird.picked
+  claim @bird.throat == old @bird.throat and @bird.passed == old @bird.passed
+  claim meals(@bird.dropped, @bird.gut) == meals(old @bird.dropped, old @bird.gut)
+  claim if old @bird.turn + 1 >= length or @family.brood == 0 {
+    @bird.gut.is_empty() and old @bird.turn < @bird.turn <= old @bird.turn + hornbill.gut_turns
+  } else {
+    @bird.turn == old @bird.turn + 1
+  }
+
+  claim @bird.dropped.starts_with(old @bird.dropped)
+  claim every at in (old @bird.dropped).size..@bird.dropped.size {
+    @bird.dropped[at].spot == @bird.spot
+      and old @bird.turn < @bird.dropped[at].fell_on <= @bird.turn
+  }
+
   before = @family
   was_weak = @bird.is_weak()
   seeds_before = @bird.dropped.size
@@ -151,6 +170,15 @@ fn Season.end_turn(edit self, forest: Forest, edit events: List<Event>) {
   // When the season ends he roosts where he is, and his last seeds fall there.
   if @is_over() {
     while not @bird.gut.is_empty() {
+      invariant meals(@bird.dropped, @bird.gut) == meals(old @bird.dropped, old @bird.gut)
+      invariant every meal in @bird.gut { meal.eaten_on <= old @bird.turn }
+      invariant old @bird.turn < @bird.turn <= old @bird.turn + hornbill.gut_turns
+      invariant @bird.dropped.starts_with(old @bird.dropped)
+      invariant every at in (old @bird.dropped).size..@bird.dropped.size {
+        @bird.dropped[at].spot == @bird.spot
+          and old @bird.turn < @bird.dropped[at].fell_on <= @bird.turn
+      }
+
       @bird.end_turn()
       @ripen(forest)
     }

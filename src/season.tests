@@ -105,3 +105,25 @@ test "the trees keep their timing while he roosts" {
   _ = season.act(late_fig, :eat)
   expect season.turn() == 91 and season.fruit_at(Spot { x: 0, y: 0 }) == 9
 }
+
+// Lets the turns go by, with the family fed by hand.
+fn Season.wait_until(edit self, turn: Size) {
+  while @turn() < turn {
+    @family.feed(100 - @family.food)
+    @repeat(1, :wait)
+  }
+}
+
+test "on the last turn, a meal's seed still falls, but a weak hop isn't made" {
+  var season = start()
+  season.repeat(1, :hop(:east))
+  season.repeat(1, :pick)
+  season.wait_until(199)
+  var eater = copy season
+  eater.repeat(1, :eat)
+  expect eater.bird.dropped.map(seed => (seed.spot, seed.fell_on)) == [(fig_spot, 211)]
+
+  expect season.bird.is_weak()
+  season.repeat(1, :hop(:west))
+  expect season.is_over() and season.turn() == 200 and season.bird.spot == fig_spot
+}
