@@ -16,6 +16,8 @@ pub type Family {
   pub readonly brood: Brood = clutch,
   pub readonly hungry_turns: Size = 0,
 }
+  // The count of hungry turns runs only while the nest is empty.
+  claim @hungry_turns < turns_to_starve and (@food == 0 or @hungry_turns == 0)
 
 pub Family is Bytes
 

@@ -7,6 +7,10 @@ import ./grid { Direction, Spot }
 import ./hornbill { Fruit, Meal, meals }
 import ./season { Action, Season }
 
+spec fn one_if(condition: Bool) -> Int {
+  if condition { 1 } else { 0 }
+}
+
 spec fn has_ended(season: Season) -> Bool { season.bird.turn >= 200 or season.family.brood == 0 }
 
 spec fn hanging(season: Season, spot: Spot) -> Int { season.crops.get(spot) else 0 }
@@ -67,7 +71,7 @@ pub spec fn fruit_goes_one_way(was: Season, now: Season, action: Action) -> Bool
   top = was.bird.throat.last_items(1)
   passed = if action is :pass { top } else { [] }
   eaten = if action is :eat { top } else { [] }
-  now.bird.picked == was.bird.picked + (if action is :pick { 1 } else { 0 })
+  now.bird.picked == was.bird.picked + one_if(action is :pick)
     and now.bird.passed == was.bird.passed + passed
     and meals(now.bird.dropped, now.bird.gut)
       == meals(was.bird.dropped, was.bird.gut)
@@ -129,4 +133,32 @@ pub spec fn seeds_land_under_him(was: Season, now: Season, action: Action) -> Bo
       was.bird.turn < seed.fell_on <= now.bird.turn
         and seed.spot == if is_resting { was.bird.spot } else { now.bird.spot }
     }
+}
+
+spec fn appetite(turn: Int, brood: Int) -> Int {
+  if turn < 40 { 1 } else { 1 + brood }
+}
+
+// The nest gains the worth of a fruit that he passes, and otherwise loses just what the family
+// eats.
+pub spec fn food_adds_up(was: Season, now: Season, action: Action) -> Bool {
+  (turn, brood) = (was.bird.turn, was.family.brood)
+  gained = if action is :pass and was.bird.throat.last() is some(fruit) { worth(fruit) } else { 0 }
+  second_turn = if turns_taken(was, action) == 2 { appetite(turn + 1, brood) } else { 0 }
+  now.family.food == max(was.family.food + gained - appetite(turn, brood) - second_turn, 0)
+}
+
+// A chick is lost just when 10 turns in a row have begun with no food, and the count then restarts.
+pub spec fn only_hunger_kills(was: Season, now: Season, action: Action) -> Bool {
+  family = was.family
+  is_first_hungry = family.food == 0
+  is_second_hungry =
+    turns_taken(was, action) == 2 and family.food <= appetite(was.bird.turn, family.brood)
+  in_a_row = if action is :pass {
+    0
+  } else {
+    family.hungry_turns + one_if(is_first_hungry) + one_if(is_second_hungry)
+  }
+
+  now.family.brood == family.brood - in_a_row / 10 and now.family.hungry_turns == in_a_row % 10
 }

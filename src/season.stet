@@ -81,6 +81,11 @@ pub fn Season.act(edit self, forest: Forest, action: Action) -> List<Event> {
   claim if succeeds { rules.the_clock_keeps_time(old self, self, action) }
   claim if succeeds { rules.seeds_fall_on_time(self) }
   claim if succeeds { rules.seeds_land_under_him(old self, self, action) }
+  claim if succeeds { rules.food_adds_up(old self, self, action) }
+  claim if succeeds { rules.only_hunger_kills(old self, self, action) }
+
+  // Whatever those say, no chick starves while there's food in the nest.
+  claim if old @family.food > 0 { @family.brood == old @family.brood }
 
   if @is_over() { fail Refusal.season_over }
   var events = List<Event>()
