@@ -162,3 +162,20 @@ pub spec fn only_hunger_kills(was: Season, now: Season, action: Action) -> Bool 
 
   now.family.brood == family.brood - in_a_row / 10 and now.family.hungry_turns == in_a_row % 10
 }
+
+// Fruit appears on a tree only as it ripens, and one that he picks is gone from it.
+pub spec fn crops_only_shrink(was: Season, now: Season, forest: Forest, action: Action) -> Bool {
+  every spot: Spot {
+    taken = one_if(action is :pick and spot == was.bird.spot)
+    hanging(now, spot) <= hanging(was, spot) - taken
+      or ripens_between(forest, spot, was.bird.turn, now.bird.turn)
+  }
+}
+
+pub spec fn ripens_between(forest: Forest, spot: Spot, after: Int, until: Int) -> Bool {
+  any tree in forest.trees {
+    tree.spot == spot and any turn in after + 1..=until {
+      (turn - tree.ripens_on).floor_mod(tree.species.cycle) == 0
+    }
+  }
+}

@@ -77,6 +77,7 @@ pub fn Season.act(edit self, forest: Forest, action: Action) -> List<Event> {
   claim if fails { identical(self, old self) }
   claim if succeeds { rules.throat_is_a_stack(old self, self, forest, action) }
   claim if succeeds { rules.fruit_goes_one_way(old self, self, action) }
+  claim if succeeds { rules.crops_only_shrink(old self, self, forest, action) }
   claim if succeeds { rules.he_moves_as_told(old self, self, action) }
   claim if succeeds { rules.the_clock_keeps_time(old self, self, action) }
   claim if succeeds { rules.seeds_fall_on_time(self) }
@@ -158,6 +159,11 @@ fn Season.end_turn(edit self, forest: Forest, edit events: List<Event>) {
       and old @bird.turn < @bird.dropped[at].fell_on <= @bird.turn
   }
 
+  claim every spot: Spot {
+    @fruit_at(spot) <= (old self).fruit_at(spot)
+      or rules.ripens_between(forest, spot, old @bird.turn, @bird.turn)
+  }
+
   before = @family
   was_weak = @bird.is_weak()
   seeds_before = @bird.dropped.size
@@ -178,6 +184,11 @@ fn Season.end_turn(edit self, forest: Forest, edit events: List<Event>) {
       invariant meals(@bird.dropped, @bird.gut) == meals(old @bird.dropped, old @bird.gut)
       invariant every meal in @bird.gut { meal.eaten_on <= old @bird.turn }
       invariant old @bird.turn < @bird.turn <= old @bird.turn + hornbill.gut_turns
+      invariant every spot: Spot {
+        @fruit_at(spot) <= (old self).fruit_at(spot)
+          or rules.ripens_between(forest, spot, old @bird.turn, @bird.turn)
+      }
+
       invariant @bird.dropped.starts_with(old @bird.dropped)
       invariant every at in (old @bird.dropped).size..@bird.dropped.size {
         @bird.dropped[at].spot == @bird.spot
@@ -193,6 +204,11 @@ fn Season.end_turn(edit self, forest: Forest, edit events: List<Event>) {
 }
 
 fn Season.ripen(edit self, forest: Forest) {
+  claim every spot: Spot {
+    @fruit_at(spot) <= (old self).fruit_at(spot)
+      or rules.ripens_between(forest, spot, @bird.turn - 1, @bird.turn)
+  }
+
   for tree in forest.trees {
     if tree.ripens_at(@turn()) { @crops[tree.spot] = tree.species.crop }
     if not tree.is_ripe(@turn()) { _ = @crops.swap_remove(tree.spot) }
