@@ -78,6 +78,8 @@ pub fn Forest.add_old_growth(
 }
 
 pub fn Forest.new(edit rng: Rng) -> Forest {
+  claim every tree in result.trees { tree.origin is :old_growth }
+
   var spots = grid.all_spots(), forest = Forest.without_trees(Canopy.with_gaps([]))
   rng.shuffle(edit spots)
   for at, species in old_growth {
@@ -199,9 +201,23 @@ spec fn are_fair(fates: [Fate], gaps: Set<Spot>, trees: [Tree]) -> Bool {
     and (last.tree is not none) == suits(gaps, trees + seedlings(earlier), last.seed)
 }
 
+// Every seed is judged once. The trees that stand afterward are just the old ones with seasons
+// left, and one for each seed that grew. The rest are remembered as fallen.
+pub spec fn years_are_fair(was: Forest, now: Forest, seeds: [Seed], fates: [Fate]) -> Bool {
+  fates.map(fate => fate.seed) == seeds
+    and are_fair(fates, was.canopy.gaps, was.trees)
+    and (every fate in fates {
+      if fate.tree is some(tree) { tree.origin == :sown(was.season, fate.seed) }
+    })
+    and now.trees == was.trees.filter(tree => tree.last_season > was.season) + seedlings(fates)
+    and now.fallen == was.fallen + was.trees.filter(tree => tree.last_season <= was.season)
+    and now.season == was.season + 1
+}
+
 // Seeds are judged in the order that they fell, against the forest as he last saw it. So seedlings
 // crowd each other but cast no shade, and a later storm can't rescue one.
 pub fn Forest.pass_years(edit self, seeds: [Seed], edit rng: Rng) -> Years {
+  claim years_are_fair(old self, self, seeds, result.fates)
   claim @season == old @season + 1
 
   claim result.fates.map(fate => fate.seed) == seeds
@@ -221,9 +237,14 @@ pub fn Forest.pass_years(edit self, seeds: [Seed], edit rng: Rng) -> Years {
   for seed in seeds {
     invariant @trees == old @trees + seedlings(fates)
     invariant are_fair(fates, old @canopy.gaps, old @trees)
+    invariant every tree in seedlings(fates) { tree.last_season > @season }
 
     fates.push(@sow(seed, edit rng))
   }
+
+  // No seedling is old enough to fall.
+  prove seedlings(fates).filter(tree => tree.last_season > @season) == seedlings(fates)
+  prove seedlings(fates).filter(tree => tree.last_season <= @season).size == 0
 
   fallen = @trees.filter(tree => tree.last_season <= @season)
   @trees = @trees.filter(tree => tree.last_season > @season)

@@ -1,8 +1,8 @@
 // A whole game: the forest, the season under way, and the chicks raised so far.
 import bytes { Bytes }
 import random
-import ./forest { Forest, Prospect, Years }
-import ./hornbill { Seed }
+import ./forest { Forest, Prospect, Years, years_are_fair }
+import ./hornbill { Seed, meals }
 import ./season { Action, Event, Season }
 
 pub type Game {
@@ -55,7 +55,12 @@ pub fn Game.pass_years(edit self) -> Years {
 
   // Each of those seeds is judged once, and none is carried into the next season.
   claim result.fates.map(fate => fate.seed) == old @season.bird.dropped
+  claim years_are_fair(old @forest, @forest, old @season.bird.dropped, result.fates)
   claim @season.bird.dropped.is_empty()
+
+  // No meal is left out, and the next season begins with no fruit from this one.
+  claim result.fates.size == meals(old @season.bird.dropped, old @season.bird.gut).size
+  claim @season.bird.picked == 0 and @season.bird.turn == 0
 
   @fledged_earlier = @fledged()
   var rng = random.stream(@number, @forest.season)
