@@ -1,6 +1,7 @@
 // The state of the interface, and what the player can do to it.
 import ./forest { Years }
 import ./game { Game }
+import ./rules
 import ./season { Action }
 import ./words
 
@@ -29,6 +30,8 @@ pub fn App.tell(edit self, text: Str, is_urgent: Bool = false) {
 }
 
 pub fn App.act(edit self, action: Action) {
+  claim rules.is_fair_move(old @game, @game, action)
+
   events = @game.act(action) catch refusal { return @tell(refusal.message) }
   for event in events {
     @tell(words.news(@game, event), is_urgent: event is :weakened | :food_ran_out | :chick_lost)
@@ -36,6 +39,8 @@ pub fn App.act(edit self, action: Action) {
 }
 
 pub fn App.pass_years(edit self) {
+  claim @page is :years(years, _) and rules.is_fair_new_season(old @game, @game, years.fates)
+
   @page = :years(@game.pass_years(), 0)
   @news.clear()
   @tell("She seals herself into the trunk again, on three new eggs.")

@@ -1,8 +1,9 @@
 // A whole game: the forest, the season under way, and the chicks raised so far.
 import bytes { Bytes }
 import random
-import ./forest { Forest, Prospect, Years, years_are_fair }
-import ./hornbill { Seed, meals }
+import ./forest { Forest, Prospect, Years }
+import ./hornbill { Seed }
+import ./rules
 import ./season { Action, Event, Season }
 
 pub type Game {
@@ -25,7 +26,11 @@ pub fn Game.new(number: u64) -> Game {
 
 pub fn Game.in_next_forest(self) -> Game { Game.new(@number +% 1) }
 
-pub fn Game.act(edit self, action: Action) -> List<Event> { @season.act(@forest, action) }
+pub fn Game.act(edit self, action: Action) -> List<Event> {
+  claim rules.is_fair_move(old self, self, action)
+
+  @season.act(@forest, action)
+}
 
 pub fn Game.fledged(self) -> Int {
   @fledged_earlier + if @season.is_over() { @season.family.brood } else { 0 }
@@ -55,12 +60,9 @@ pub fn Game.pass_years(edit self) -> Years {
 
   // Each of those seeds is judged once, and none is carried into the next season.
   claim result.fates.map(fate => fate.seed) == old @season.bird.dropped
-  claim years_are_fair(old @forest, @forest, old @season.bird.dropped, result.fates)
   claim @season.bird.dropped.is_empty()
 
-  // No meal is left out, and the next season begins with no fruit from this one.
-  claim result.fates.size == meals(old @season.bird.dropped, old @season.bird.gut).size
-  claim @season.bird.picked == 0 and @season.bird.turn == 0
+  claim rules.is_fair_new_season(old self, self, result.fates)
 
   @fledged_earlier = @fledged()
   var rng = random.stream(@number, @forest.season)

@@ -2,7 +2,8 @@
 //
 // This is only for claims. It spells out the game's numbers and shares no helpers with the code
 // that it judges, so that one slip can't change both.
-import ./forest { Forest }
+import ./forest { Fate, Forest, years_are_fair }
+import ./game { Game }
 import ./grid { Direction, Spot }
 import ./hornbill { Fruit, Meal, meals }
 import ./season { Action, Season }
@@ -178,4 +179,32 @@ pub spec fn ripens_between(forest: Forest, spot: Spot, after: Int, until: Int) -
       (turn - tree.ripens_on).floor_mod(tree.species.cycle) == 0
     }
   }
+}
+
+// All the rules above, for a whole game. The forest stays as it is throughout a season.
+pub spec fn is_fair_move(earlier: Game, later: Game, action: Action) -> Bool {
+  (was, now, forest) = (earlier.season, later.season, earlier.forest)
+  if not is_possible(was, forest, action) { return identical(later, earlier) }
+  later.number == earlier.number
+    and identical(later.forest, forest)
+    and throat_is_a_stack(was, now, forest, action)
+    and fruit_goes_one_way(was, now, action)
+    and crops_only_shrink(was, now, forest, action)
+    and he_moves_as_told(was, now, action)
+    and the_clock_keeps_time(was, now, action)
+    and seeds_fall_on_time(now)
+    and seeds_land_under_him(was, now, action)
+    and food_adds_up(was, now, action)
+    and only_hunger_kills(was, now, action)
+}
+
+// The years pass only once every meal's seed is on the ground, and the next season starts afresh.
+pub spec fn is_fair_new_season(earlier: Game, later: Game, fates: [Fate]) -> Bool {
+  (was, now) = (earlier.season.bird, later.season.bird)
+  has_ended(earlier.season)
+    and was.gut.size == 0
+    and years_are_fair(earlier.forest, later.forest, was.dropped, fates)
+    and later.number == earlier.number
+    and now.turn == 0
+    and now.picked == 0
 }

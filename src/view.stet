@@ -8,6 +8,7 @@ import ./help_page
 import ./map
 import ./paint
 import ./panel
+import ./rules
 import ./season { Action }
 import ./words
 import ./years_page
@@ -17,6 +18,8 @@ const rows = 24
 
 // This runs again after every key or timer, so the state changes only inside a handler.
 pub fn show(edit app: App) {
+  claim identical(app.game, old app.game) or any key: Key { is_fair_press(old app, app, key) }
+
   ui.canvas((edit frame) => draw_centered(edit frame, app))
   ui.intercept_keys(event => {
     :key(key, :plain) = event else return false
@@ -37,7 +40,21 @@ table action_for(key: Key, is_at_nest: Bool) -> Action? {
   _                    | _     => none
 }
 
+// A key makes one move, or lets the years pass, or leaves the game alone. Only a forest with no
+// trees left can be replaced.
+spec fn is_fair_press(was: App, now: App, key: Key) -> Bool {
+  identical(now.game, was.game)
+    or (action_for(key, was.game.season.bird.spot == nest) is some(action)
+      and rules.is_fair_move(was.game, now.game, action))
+    or (key is :enter
+      and now.page is :years(years, _)
+      and rules.is_fair_new_season(was.game, now.game, years.fates))
+    or (key is :char('n') and was.game.forest.trees.size == 0)
+}
+
 fn press(edit app: App, key: Key) {
+  claim is_fair_press(old app, app, key)
+
   match app.page {
     :forest => press_in_forest(edit app, key)
     :help => if key is :char('?') | :escape | :enter { app.page = :forest }
