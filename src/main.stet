@@ -24,6 +24,12 @@ Options is cli.Cli { folder as "--folder FOLDER", forest as "--forest NUMBER" }
 const time_to_stop = 5s
 const save_interval = 1s
 
+// A save that can't be read is left alone: nothing is saved unless the folder was locked, and its
+// game was then read or found to be missing. There's no other way to write a file.
+claim before save.load(_) { io.lock returned _ }
+claim before save.store(_, _) { save.load returned _ }
+claim never uses files except [io.make_folders, io.lock, save.load, save.store]
+
 type Failure { message: LogLine }
 
 // `saved` is the game that the folder holds, or the untouched new one.
@@ -45,6 +51,13 @@ fn lock(folder: Path) -> io.Lock {
 }
 
 fn open_game(folder: Path, forest: u64?) -> Game {
+  // A saved game is never passed over for a new one.
+  claim if succeeds {
+    every save.load(_) returned saved {
+      if saved is some(game) { identical(result, game) }
+    }
+  }
+
   saved = save.load(folder) catch save.Damaged(_) {
     fail Failure {
       message: "the saved game in {folder.display()} is damaged, and was left as it is",
@@ -62,6 +75,13 @@ fn open_game(folder: Path, forest: u64?) -> Game {
 }
 
 fn save_changes(folder: Path, edit state: State) {
+  claim identical(state.app, old state.app)
+
+  // A game counts as saved only once it's stored, so a save that fails is tried again.
+  claim before save.store(_, game) { identical(game, old state.app.game) }
+  claim if succeeds { state.saved == state.app.game }
+  claim identical(state.saved, old state.saved) or save.store returned _
+
   if state.app.game != state.saved {
     save.store(folder, state.app.game)
     state.saved = state.app.game
@@ -77,6 +97,11 @@ fn autosave(folder: Path, edit state: State) {
 }
 
 fn run(options: Options) -> ui.Ending {
+  // The game is saved on the way out.
+  claim if succeeds {
+    after terminal.full_screen returned _ { save_changes returned _ }
+  }
+
   folder = save_folder(options)
   _lock = lock(folder)
   game = open_game(folder, options.forest)

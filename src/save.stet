@@ -18,10 +18,33 @@ fn decode(contents: [u8]) -> Game? {
   bytes.try_decode<Game>(contents[4..])
 }
 
+// Every game reads back as it was written.
+pub proof fn reads_back(game: Game) { claim bytes.is_copy(decode(encode(game)), game) }
+
 // Returns none if nothing has been saved there.
 pub fn load(folder: Path) -> Game? {
+  claim never uses files except [files.read]
+
+  // A save that can't be read is never taken for a missing one, which a new game would replace.
+  claim if succeeds {
+    if result is some(game) {
+      any io.read(_, _) returned contents {
+        decode(contents) is some(read) and identical(read, game)
+      }
+    } else {
+      io.read failed io.Error { reason: :missing, .. }
+    }
+  }
+
   contents = io.read("{folder}/forest.save") catch io.Error { reason: :missing, .. } { return none }
   decode(contents) else fail Damaged {}
 }
 
-pub fn store(folder: Path, game: Game) { io.save("{folder}/forest.save", encode(game)) }
+pub fn store(folder: Path, game: Game) {
+  // The file is replaced in one durable step, or not at all.
+  claim never uses files except [io.save]
+  claim before io.save(_, contents, durable) { durable and contents == encode(game) }
+  claim if succeeds { io.save returned _ }
+
+  io.save("{folder}/forest.save", encode(game))
+}
