@@ -74,3 +74,46 @@ test "a full disk is reported on the screen and at the end" {
   expect main() == 1 and Stdout.out.contains("saved:")
   expect Log.lines.any(line => line.contains("weren't saved"))
 }
+
+test "a save that the disk won't read is left alone" {
+  run_as_written()
+  io.make_folders("home")
+  save.store("home", Game.new(1))
+  before = Fs.files["home/forest.save"]
+  Fs.read.answer_next(:failed(:other))
+  Stdin.after(100ms, "\r.q")
+  expect main() == 1 and Fs.files["home/forest.save"] == before
+}
+
+test "moves that a full disk refused are saved once there's room" {
+  run_as_written()
+  var state = State { app: App.new(Game.new(1)), saved: Game.new(1) }
+  io.make_folders("home")
+  state.app.act(:wait)
+  Fs.free_bytes = 0
+  expect save_changes("home", edit state) fails io.Error { reason: :full, .. }
+  Fs.free_bytes = 1_000_000
+  save_changes("home", edit state)
+  expect saved_turn() == 1
+}
+
+test "with no options, it resumes the game in XDG_DATA_HOME, or else the one under HOME" {
+  run_as_written()
+  Env.arguments = []
+  Env.vars["HOME"] = "/player"
+  for keys in ["\r.q", ".q"] {
+    Stdin.after(100ms, keys)
+    expect main() == 0
+  }
+
+  Env.vars["XDG_DATA_HOME"] = "/games"
+  Stdin.after(100ms, "\r.q")
+  expect main() == 0
+  expect save.load("/player/.local/share/figs")?.season.turn() == 2
+  expect save.load("/games/figs")?.season.turn() == 1
+}
+
+test "with nowhere to save, it doesn't start" {
+  Env.arguments = []
+  expect main() == 1 and Log.lines.any(line => line.contains("--folder"))
+}

@@ -89,6 +89,13 @@ test "the years show what became of each seed, and then the next season begins" 
   expect screen_after(sow_and_wait() + "\r\r").contains("Season 2, turn 0 of 200")
 }
 
+test "of two seeds on one spot, he's told that the second is crowded out" {
+  keys = "{to_fig}  eehhh{".".repeat(8)}"
+  expect screen_after(keys).contains("A fig seed falls too close to other trees.")
+  years = screen_after(keys + ".".repeat(80) + "\r")
+  expect years.count("grew into fig") == 1 and years.count("choked by other trees") == 1
+}
+
 test "a long list of seeds scrolls to its end" {
   var app = App.new(Game.new(1))
   feast = " ".repeat(8) + "e".repeat(8)

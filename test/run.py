@@ -5,13 +5,14 @@ import os
 import pty
 import re
 import select
+import signal
 import struct
 import subprocess
 import termios
 
 
-def play(steps):
-    """Types each step's keys, waits for its text to be drawn, and then quits."""
+def play(steps, closes_window=False):
+    """Types each step's keys, waits for its text to be drawn, and then quits or hangs up."""
     terminal, child_end = pty.openpty()
     fcntl.ioctl(terminal, termios.TIOCSWINSZ, struct.pack("HHHH", 24, 80, 0, 0))
     game = subprocess.Popen(
@@ -39,6 +40,11 @@ def play(steps):
                 assert more, f"it ended without showing {text!r}"
                 drawn += more
 
+        if closes_window:
+            os.close(terminal)
+            assert game.wait(30) == -signal.SIGHUP
+            return
+
         os.write(terminal, b"q")
         while read():
             pass
@@ -54,4 +60,7 @@ assert os.path.exists(".local/share/figs/forest.save")
 # The seed falls in a gap on time, grows, and is the last tree standing.
 idle_season = "." * 80 + "\r"
 play([("", "falls in 8 turns"), (idle_season, "grew into fig 10"), ("\r", "Season 2, turn 0")])
-play([("", "Season 2, turn 0"), ((idle_season + "\r") * 5, "In 6 seasons here they raised 0 chicks")])
+
+# Closing the window loses nothing, even before the next autosave is due.
+play([("", "Season 2, turn 0"), ("...", "Season 2, turn 3")], closes_window=True)
+play([("", "Season 2, turn 3"), ((idle_season + "\r") * 5, "In 6 seasons here they raised 0 chicks")])
