@@ -90,6 +90,8 @@ fn save_changes(folder: Path, edit state: State) {
 
 // Play goes on after a failure, and the save is tried again.
 fn autosave(folder: Path, edit state: State) {
+  claim identical(state.app.game, old state.app.game)
+
   if ui.every("save", save_interval) {
     state.app.warning.clear()
     save_changes(folder, edit state) catch e { state.app.warning = "Not saved: {e}" }
