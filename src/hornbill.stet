@@ -153,10 +153,5 @@ proof fn due_meals_come_first(gut: [Meal], turn: Int) {
   claim gut.filter(meal => meal.due_on() == turn) + gut.filter(meal => meal.due_on() != turn) == gut
 
   if gut.size == 0 { return }
-  if gut[0].due_on() == turn {
-    due_meals_come_first(gut[1..], turn)
-  } else {
-    filter_none(gut, meal => meal.due_on() == turn)
-    filter_all(gut, meal => meal.due_on() != turn)
-  }
+  if gut[0].due_on() == turn { due_meals_come_first(gut[1..], turn) }
 }
