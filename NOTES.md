@@ -19,7 +19,7 @@
 - Every 10 turns in a row without food cost one egg or chick. The season ends when none is left.
 - His throat holds 8 fruits, and any that are left at the end of a season are lost.
 - His strength starts at 60, which is its most, and drops by 1 a turn. A meal adds twice the fruit's food. He can eat when he's full, just to sow.
-- With no strength he rests for a turn before each hop. He never dies.
+- With no strength he rests for a turn before each hop. A seed that's due on that turn falls where he rests, and if the season ends on it, he never makes the hop. He never dies.
 - The turn on which he eats is the first of its seed's 12.
 - An action that can't be done takes no turn.
 - A tree ripens on the same turns in every season. A fig bears 9 fruits that hang for 25 turns, a laurel 8 for 30, and a nutmeg 5 for 40.

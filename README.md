@@ -21,12 +21,29 @@ It needs a terminal of at least 80 by 24. The game saves itself in `$XDG_DATA_HO
 To begin, fill your throat at the ripe fig near the nest and stock the family up before the eggs hatch. After a meal, `+` marks the spots where its seed would grow.
 
 ## What's proved
+A key either leaves the game alone, or makes one move, or lets the years pass after a season has ended. The only other thing that it can do is replace a forest that has no trees left. Each move keeps these rules, which are written out in src/rules.stet:
+- A move is refused just when it can't be made, and then the game doesn't change. Otherwise it takes one turn, or two for a weak hop that the season has time for, not counting the roost at the season's end. Only a hop moves him, and by one spot.
 - Whether he eats or feeds the family, the fruit that comes up is the latest pick still in his throat.
-- Each fruit that he picks leaves the tree that he's in, and is then in exactly one place: his throat, the family, his gut or the ground. Passing one adds just its worth to the family's food.
-- Each fruit that he swallows falls as one seed exactly 12 turns later, on the spot where he is then.
-- Every tree that appears between seasons is from a seed that he dropped in the season just ended, on that spot and of that species. No two standing trees are from one seed.
-- Each dropped seed becomes a tree if its spot has the light and room that its species needs, and never otherwise.
-- No chick starves on a turn that begins with food in the nest.
+- Each fruit that he picks is from the tree that he's in, and for the rest of the season is in exactly one place: his throat, the family, his gut or the ground. A pick leaves its tree with less fruit, and no tree gains any, unless that tree ripens during the move.
+- The family's food rises only when he passes a fruit, by just its worth, and falls by just what they eat.
+- Each fruit that he swallows falls as one seed exactly 12 turns later, on the spot where he is then. If the season ends first, it falls where he roosts, before the years can pass.
+- A chick is lost just when 10 turns in a row have begun with no food, and never while there's food in the nest.
+
+Between seasons:
+- Each dropped seed is judged once. It becomes one tree, on that spot and of that species, if the spot has the light and room that its species needs, and never otherwise.
+- The trees that then stand are just those new ones, and the old ones that have seasons left. No seed is carried into the next season.
+
+Saving:
+- The bytes that are written for a game read back as that game, and opening a folder that has a save gives that game, never a new one.
+- Nothing is saved unless the old save was read or found to be missing, so one that can't be read is left alone.
+- Saving doesn't change the game, and a save that fails isn't taken for done. When the screen closes, the game is saved if it has changed, or else play ends in a failure.
+
+The proofs are about calls that finish, so they don't rule out a panic. After one in a key's handler, the terminal library puts the game back as it was before that key. They also take it on trust that this library passes on each key and keeps the game between keys, and that the disk keeps what it was given.
+
+## What's checked as it runs
+When a save is read, it's refused if its checksum is wrong, or if it breaks a rule about the game's state, as when a fruit is in two places.
 
 ## What's only tested
-The keys and screens, how many turns each action takes, ripening, the monkeys, storms, the `+` forecast, and tracing a tree's ancestors beyond its own seed. So is saving: a game resumes exactly, a crash or a power cut leaves a whole save, a damaged save is refused and left alone, and two copies can't share a folder.
+Which key makes which move, and all that's shown on the screen, including the `+` forecast and the count of chicks raised. His strength, what he learns, the monkeys, storms, the first forest, how long a tree lives, when fruit ripens and rots and how much there is, and tracing a tree's ancestors beyond its own seed.
+
+So is the rest of saving: that the game is read from the file that it was saved in, handed to the screen as it was, and saved within a second of each move, that a failure is reported, that a crash or a power cut leaves a whole save, that the checksum notices damage, that two copies can't share a folder, and that the first release's saves still load.
