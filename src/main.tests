@@ -1,6 +1,7 @@
 // These tests run the real main on a fake terminal. Time is simulated, so waiting takes no time.
 import sockets { FakeSignals }
 import system { FakeDisk, FakeEnv, FakeLog, FakeStdin, FakeStdout }
+import tasks
 import unix { FakeTerminal }
 
 with Env = FakeEnv { vars: Map(), arguments: ["--folder", "home", "--forest", "1"] },
@@ -116,4 +117,22 @@ test "with no options, it resumes the game in XDG_DATA_HOME, or else the one und
 test "with nowhere to save, it doesn't start" {
   Env.arguments = []
   expect main() == 1 and Log.lines.any(line => line.contains("--folder"))
+}
+
+test "a game whose folder is moved away doesn't overwrite the game that takes its place" {
+  run_as_written()
+  Stdin.after(100ms, "\r.")
+  Stdin.after(3s, ".q")
+  (exit_code, _) = tasks.all(
+    () => main(),
+    () => {
+      _ = tasks.sleep(2s)
+      io.rename("home", "kept")
+      io.make_folders("home")
+      save.store("home", Game.new(2))
+    },
+  )
+
+  expect save.load("home")?.number == 2
+  expect exit_code == 0 and save.load("kept")?.season.turn() == 2
 }
