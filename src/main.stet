@@ -30,6 +30,11 @@ claim before save.load(_) { io.lock returned _ }
 claim before save.store(_, _) { save.load returned _ }
 claim never uses files except [io.make_folders, io.lock, save.load, save.store]
 
+// A folder's name can come to mean another game's folder, so it's looked up once. From then on,
+// files are reached only through the open folder.
+claim never uses files
+  except [io.Folder.open_or_create, io.Folder.lock, io.Folder.read, io.Folder.save]
+
 type Failure { message: LogLine }
 
 // `saved` is the game that the folder holds, or the untouched new one.
@@ -99,6 +104,8 @@ fn autosave(folder: Path, edit state: State) {
 }
 
 fn run(options: Options) -> ui.Ending {
+  claim io.Folder.open_or_create.calls.size <= 1
+
   // The game is saved on the way out.
   claim if succeeds {
     after terminal.full_screen returned _ { save_changes returned _ }
