@@ -26,14 +26,18 @@ const save_interval = 1s
 
 // A save that can't be read is left alone: nothing is saved unless the folder was locked, and its
 // game was then read or found to be missing. There's no other way to write a file.
-claim before save.load(_) { io.lock returned _ }
+claim before save.load(_) { io.Folder.lock returned _ }
 claim before save.store(_, _) { save.load returned _ }
-claim never uses files except [io.make_folders, io.lock, save.load, save.store]
+claim never uses files except [io.Folder.open_or_create, io.Folder.lock, save.load, save.store]
 
 // A folder's name can come to mean another game's folder, so it's looked up once. From then on,
 // files are reached only through the open folder.
-claim never uses files
-  except [io.Folder.open_or_create, io.Folder.lock, io.Folder.read, io.Folder.save]
+claim never uses files except [
+  io.Folder.open_or_create,
+  io.Folder.lock,
+  io.Folder.read,
+  io.Folder.save,
+]
 
 type Failure { message: LogLine }
 
@@ -48,14 +52,13 @@ fn save_folder(options: Options) -> Path {
 }
 
 // Two copies on one folder would overwrite each other's seasons.
-fn lock(folder: Path) -> io.Lock {
-  io.make_folders(folder)
-  io.lock("{folder}/", 0s) catch io.Error { reason: :busy, .. } {
+fn lock(folder: io.Folder) -> io.Lock {
+  folder.lock(0s) catch io.Error { reason: :busy, .. } {
     fail Failure { message: "this game is already open in another window" }
   }
 }
 
-fn open_game(folder: Path, forest: u64?) -> Game {
+fn open_game(folder: io.Folder, forest: u64?) -> Game {
   // A saved game is never passed over for a new one.
   claim if succeeds {
     every save.load(_) returned saved {
@@ -64,9 +67,7 @@ fn open_game(folder: Path, forest: u64?) -> Game {
   }
 
   saved = save.load(folder) catch save.Damaged(_) {
-    fail Failure {
-      message: "the saved game in {folder.display()} is damaged, and was left as it is",
-    }
+    fail Failure { message: "the saved game in {folder.name} is damaged, and was left as it is" }
   }
 
   game = saved else return Game.new(forest else u64(Random.below(1_000_000)))
@@ -79,7 +80,7 @@ fn open_game(folder: Path, forest: u64?) -> Game {
   game
 }
 
-fn save_changes(folder: Path, edit state: State) {
+fn save_changes(folder: io.Folder, edit state: State) {
   claim identical(state.app, old state.app)
 
   // A game counts as saved only once it's stored, so a save that fails is tried again.
@@ -94,7 +95,7 @@ fn save_changes(folder: Path, edit state: State) {
 }
 
 // Play goes on after a failure, and the save is tried again.
-fn autosave(folder: Path, edit state: State) {
+fn autosave(folder: io.Folder, edit state: State) {
   claim identical(state.app.game, old state.app.game)
 
   if ui.every("save", save_interval) {
@@ -111,7 +112,7 @@ fn run(options: Options) -> ui.Ending {
     after terminal.full_screen returned _ { save_changes returned _ }
   }
 
-  folder = save_folder(options)
+  folder = io.Folder.open_or_create(save_folder(options))
   _lock = lock(folder)
   game = open_game(folder, options.forest)
   var state = State { app: App.new(game), saved: game }

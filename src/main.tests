@@ -39,7 +39,9 @@ test "it says so if there's no terminal" {
   expect main() == 1 and Log.lines.any(line => line.contains("can't use the terminal"))
 }
 
-fn saved_turn() -> Size? { save.load("home")?.season.turn() }
+fn folder_at(path: Path) -> io.Folder { io.Folder.open_or_create(path) }
+
+fn saved_turn() -> Size? { save.load(folder_at("home"))?.season.turn() }
 
 test "the game is saved however it ends, and goes on from there" {
   run_as_written()
@@ -62,9 +64,8 @@ test "a damaged save is left alone" {
 
 test "asking for another forest doesn't replace the saved one" {
   run_as_written()
-  io.make_folders("home")
-  save.store("home", Game.new(2))
-  expect main() == 1 and save.load("home") == Game.new(2)
+  save.store(folder_at("home"), Game.new(2))
+  expect main() == 1 and save.load(folder_at("home")) == Game.new(2)
 }
 
 test "a full disk is reported on the screen and at the end" {
@@ -78,8 +79,7 @@ test "a full disk is reported on the screen and at the end" {
 
 test "a save that the disk won't read is left alone" {
   run_as_written()
-  io.make_folders("home")
-  save.store("home", Game.new(1))
+  save.store(folder_at("home"), Game.new(1))
   before = Fs.files["home/forest.save"]
   Fs.read.answer_next(:failed(:other))
   Stdin.after(100ms, "\r.q")
@@ -89,12 +89,12 @@ test "a save that the disk won't read is left alone" {
 test "moves that a full disk refused are saved once there's room" {
   run_as_written()
   var state = State { app: App.new(Game.new(1)), saved: Game.new(1) }
-  io.make_folders("home")
+  home = folder_at("home")
   state.app.act(:wait)
   Fs.free_bytes = 0
-  expect save_changes("home", edit state) fails io.Error { reason: :full, .. }
+  expect save_changes(home, edit state) fails io.Error { reason: :full, .. }
   Fs.free_bytes = 1_000_000
-  save_changes("home", edit state)
+  save_changes(home, edit state)
   expect saved_turn() == 1
 }
 
@@ -110,8 +110,8 @@ test "with no options, it resumes the game in XDG_DATA_HOME, or else the one und
   Env.vars["XDG_DATA_HOME"] = "/games"
   Stdin.after(100ms, "\r.q")
   expect main() == 0
-  expect save.load("/player/.local/share/figs")?.season.turn() == 2
-  expect save.load("/games/figs")?.season.turn() == 1
+  expect save.load(folder_at("/player/.local/share/figs"))?.season.turn() == 2
+  expect save.load(folder_at("/games/figs"))?.season.turn() == 1
 }
 
 test "with nowhere to save, it doesn't start" {
@@ -128,11 +128,10 @@ test "a game whose folder is moved away doesn't overwrite the game that takes it
     () => {
       _ = tasks.sleep(2s)
       io.rename("home", "kept")
-      io.make_folders("home")
-      save.store("home", Game.new(2))
+      save.store(folder_at("home"), Game.new(2))
     },
   )
 
-  expect save.load("home")?.number == 2
-  expect exit_code == 0 and save.load("kept")?.season.turn() == 2
+  expect save.load(folder_at("home"))?.number == 2
+  expect exit_code == 0 and save.load(folder_at("kept"))?.season.turn() == 2
 }

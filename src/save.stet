@@ -4,6 +4,8 @@ import crc
 import io
 import ./game { Game }
 
+const file_name = "forest.save"
+
 pub type Damaged {}
 
 // A checksum comes first, since a changed byte would often still read as some other game.
@@ -22,29 +24,29 @@ fn decode(contents: [u8]) -> Game? {
 pub proof fn reads_back(game: Game) { claim bytes.is_copy(decode(encode(game)), game) }
 
 // Returns none if nothing has been saved there.
-pub fn load(folder: Path) -> Game? {
+pub fn load(folder: io.Folder) -> Game? {
   claim never uses files except [files.read]
 
   // A save that can't be read is never taken for a missing one, which a new game would replace.
   claim if succeeds {
     if result is some(game) {
-      any io.read(_, _) returned contents {
+      any io.Folder.read(_, _, _) returned contents {
         decode(contents) is some(read) and identical(read, game)
       }
     } else {
-      io.read failed io.Error { reason: :missing, .. }
+      io.Folder.read failed io.Error { reason: :missing, .. }
     }
   }
 
-  contents = io.read("{folder}/forest.save") catch io.Error { reason: :missing, .. } { return none }
+  contents = folder.read(file_name) catch io.Error { reason: :missing, .. } { return none }
   decode(contents) else fail Damaged {}
 }
 
-pub fn store(folder: Path, game: Game) {
+pub fn store(folder: io.Folder, game: Game) {
   // The file is replaced in one durable step, or not at all.
-  claim never uses files except [io.save]
-  claim before io.save(_, contents, durable) { durable and contents == encode(game) }
-  claim if succeeds { io.save returned _ }
+  claim never uses files except [io.Folder.save]
+  claim before io.Folder.save(_, _, contents, _, durable) { durable and contents == encode(game) }
+  claim if succeeds { io.Folder.save returned _ }
 
-  io.save("{folder}/forest.save", encode(game))
+  folder.save(file_name, encode(game))
 }

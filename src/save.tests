@@ -36,14 +36,13 @@ test "a save that's cut short or has a changed byte is refused" {
 test "a crash, a power cut or a failing disk leaves the old game or the new one"
     with Fs, Disk, FileInfo, FileControl = FakeDisk.new() {
   (earlier, later) = (Game.new(1), Game.new(2))
-  io.make_folders("home")
-  store("home", earlier)
+  store(io.Folder.open_or_create("home"), earlier)
   simulate(() => sim.with_crashes(() => {
-    store("home", later) catch _ {}
+    store(io.Folder.open_to_edit("home"), later) catch _ {}
   }))
 
   Disk.restart(Sim.below(9))
-  found = load("home")
+  found = load(io.Folder.open_to_read("home"))
   expect found == earlier or found == later
 }
 
