@@ -44,6 +44,12 @@ test "a small window asks for more room" {
   expect render(edit app, "", (200, 60)).contains("Season 1")
 }
 
+test "a season can't be played away behind the request for more room" {
+  var app = App.new(Game.new(1))
+  expect render(edit app, ".".repeat(90) + "\r\r", (70, 24)).contains("Enlarge the window")
+  expect (app.game.forest.season, app.game.season.turn()) == (1, 0)
+}
+
 test "the panel shows his throat, and counts down to each seed" {
   screen = screen_after("{to_fig}   e.")
   expect screen.contains("( F F · · · · · · >") and screen.contains("next out: fig +9")
