@@ -50,6 +50,31 @@ test "a season can't be played away behind the request for more room" {
   expect (app.game.forest.season, app.game.season.turn()) == (1, 0)
 }
 
+// A window that's a little smaller or larger than the game needs, or just its size.
+type Margin = Int where -2 <= it <= 2
+data Stroke { spare_columns: Margin, spare_rows: Margin, key: u8 }
+
+test "as the window is resized, a key acts just when its page can be seen" (strokes: List<Stroke>) {
+  keys = "hjkl e.t?n\r".char_list()
+  var app = App.new(Game.new(1)), seen_only = App.new(Game.new(1))
+  var session = ui.Session.new((80, 24))
+  for stroke in strokes.first_items(30) {
+    key = "{keys[Int(stroke.key) % keys.size]}"
+    session.resize((80 + stroke.spare_columns, 24 + stroke.spare_rows))
+    session.send_keys(key)
+    screen = session.render((edit provider) => with ui.View = edit provider { show(edit app) })
+    if screen.text().contains("q quit") { _ = render(edit seen_only, key) }
+    expect app == seen_only
+  }
+}
+
+test "q quits in a window of any size" {
+  var app = App.new(Game.new(1)), session = ui.Session.new((each(1, 79, 80), each(1, 23, 24)))
+  session.send_keys("q")
+  _ = session.render((edit provider) => with ui.View = edit provider { show(edit app) })
+  expect session.has_quit()
+}
+
 test "the panel shows his throat, and counts down to each seed" {
   screen = screen_after("{to_fig}   e.")
   expect screen.contains("( F F · · · · · · >") and screen.contains("next out: fig +9")
