@@ -20,11 +20,18 @@ const rows = 24
 pub fn show(edit app: App) {
   claim identical(app.game, old app.game) or any key: Key { is_fair_press(old app, app, key) }
 
-  ui.canvas((edit frame) => draw_centered(edit frame, app))
-  ui.intercept_keys(event => {
-    :key(key, :plain) = event else return false
-    if key is :char('q') { ui.quit() } else { press(edit app, key) }
-    true
+  ui.with_size((width, height) => {
+    // A move can't be taken back, so none is made unseen.
+    has_room = width >= columns and height >= rows
+    ui.canvas((edit frame) => {
+      if has_room { draw_centered(edit frame, app) } else { ask_for_room(edit frame) }
+    })
+
+    ui.intercept_keys(event => {
+      :key(key, :plain) = event else return false
+      if key is :char('q') { ui.quit() } else if has_room { press(edit app, key) }
+      true
+    })
   })
 }
 
@@ -99,13 +106,12 @@ fn moved(at: Size, key: Key, last: Size) -> Size {
   }
 }
 
-fn draw_centered(edit frame: Frame, app: App) {
-  if frame.columns < columns or frame.rows < rows {
-    frame.put(0, 0, "Enlarge the window to {columns} by {rows},", paint.plain)
-    frame.put(0, 1, "or press q to quit.", paint.plain)
-    return
-  }
+fn ask_for_room(edit frame: Frame) {
+  frame.put(0, 0, "Enlarge the window to {columns} by {rows},", paint.plain)
+  frame.put(0, 1, "or press q to quit.", paint.plain)
+}
 
+fn draw_centered(edit frame: Frame, app: App) {
   var screen = Frame.new((columns, rows))
   match app.page {
     :forest if app.game.is_lost() => years_page.draw_ending(edit screen, app.game)
