@@ -55,6 +55,16 @@ test "the game is saved however it ends, and goes on from there" {
   expect saved_turn() == 4
 }
 
+test "a chosen forest comes back, even if no move was made in it" {
+  run_as_written()
+  Env.arguments = ["--folder", "home", "--forest", "7"]
+  Stdin.after(100ms, "\rq")
+  expect main() == 0
+  Env.arguments = ["--folder", "home"]
+  Stdin.after(100ms, "\r.q")
+  expect main() == 0 and save.load(folder_at("home"))?.number == 7
+}
+
 test "a damaged save is left alone" {
   run_as_written()
   Fs.files["home/forest.save"] = copy "shopping list".bytes
