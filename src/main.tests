@@ -65,6 +65,31 @@ test "a chosen forest comes back, even if no move was made in it" {
   expect main() == 0 and save.load(folder_at("home"))?.number == 7
 }
 
+// Returns what was typed, and the game that those keys leave on the screen in a new forest 1.
+fn play(choices: [u8]) -> (Text, Game) {
+  keys = "hjkl e.t?\r".char_list()
+  typed = choices.first_items(20).map(choice => "{keys[Int(choice) % keys.size]}").join("")
+  var app = App { game: Game.new(1), page: :help }, session = ui.Session.new((80, 24))
+  session.send_keys(typed)
+  _ = session.render((edit provider) => with ui.View = edit provider { view.show(edit app) })
+  (typed, app.game)
+}
+
+test "whatever was typed and however it ends, the folder holds the game" (choices: List<u8>) {
+  run_as_written()
+  (typed, game) = play(choices)
+  Stdin.after(100ms, typed)
+  match each(0..4) {
+    0 => Stdin.after(200ms, "q")
+    1 => Stdin.after(200ms, "\x03")
+    2 => Signals.after(200ms, :term)
+    else => Signals.after(200ms, :hup)
+  }
+
+  _ = main()
+  expect save.load(folder_at("home")) == game
+}
+
 test "a damaged save is left alone" {
   run_as_written()
   Fs.files["home/forest.save"] = copy "shopping list".bytes
