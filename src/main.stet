@@ -41,8 +41,8 @@ claim never uses files except [
 
 type Failure { message: LogLine }
 
-// `saved` is the game that the folder holds, or the untouched new one.
-type State { app: App, saved: Game }
+// `saved` is the game that the folder holds, if any.
+type State { app: App, saved: Game? }
 
 fn save_folder(options: Options) -> Path {
   options.folder?.path()
@@ -58,11 +58,11 @@ fn lock(folder: io.Folder) -> io.Lock {
   }
 }
 
-fn open_game(folder: io.Folder, forest: u64?) -> Game {
-  // A saved game is never passed over for a new one.
+fn open_game(folder: io.Folder, forest: u64?) -> State {
+  // A saved game is never passed over for a new one, and a new one doesn't count as saved.
   claim if succeeds {
     every save.load(_) returned saved {
-      if saved is some(game) { identical(result, game) }
+      identical(result.saved, saved) and if saved is some(game) { identical(result.app.game, game) }
     }
   }
 
@@ -70,14 +70,14 @@ fn open_game(folder: io.Folder, forest: u64?) -> Game {
     fail Failure { message: "the saved game in {folder.name} is damaged, and was left as it is" }
   }
 
-  game = saved else return Game.new(forest else u64(Random.below(1_000_000)))
+  game = saved else Game.new(forest else u64(Random.below(1_000_000)))
   if forest is some(number) and number != game.number {
     fail Failure {
       message: "a game is under way in forest {game.number}, so give a new one its own --folder",
     }
   }
 
-  game
+  State { app: App.new(game), saved }
 }
 
 fn save_changes(folder: io.Folder, edit state: State) {
@@ -114,9 +114,8 @@ fn run(options: Options) -> ui.Ending {
 
   folder = io.Folder.open_or_create(save_folder(options))
   _lock = lock(folder)
-  game = open_game(folder, options.forest)
-  var state = State { app: App.new(game), saved: game }
-  if game.is_untouched() { state.app.page = :help }
+  var state = open_game(folder, options.forest)
+  if state.app.game.is_untouched() { state.app.page = :help }
   (ending, received) = terminal.full_screen(time_to_stop, screen => with ScreenIo = screen.io() {
     ui.run(
       edit state,
