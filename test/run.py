@@ -11,14 +11,26 @@ import subprocess
 import termios
 
 
-def play(steps, closes_window=False):
-    """Types each step's keys, waits for its text to be drawn, and then quits or hangs up."""
+# A shell with job control. Once Ctrl-Z has stopped the game, it waits past an autosave and kills it.
+JOB = '"$0" "$@"; sleep 2; kill -KILL %1 && sleep 1'
+
+
+def take_terminal():
+    """Gives a new session its terminal. A shell's job control looks for that on standard error."""
+    fcntl.ioctl(0, termios.TIOCSCTTY, 0)
+    os.dup2(0, 2)
+
+
+def play(steps, closes_window=False, suspends=False):
+    """Types each step's keys, waits for its text to be drawn, and then quits, hangs up or suspends."""
     terminal, child_end = pty.openpty()
     fcntl.ioctl(terminal, termios.TIOCSWINSZ, struct.pack("HHHH", 24, 80, 0, 0))
     game = subprocess.Popen(
-        [os.environ["PROGRAM"], "--forest", "1"],
+        (["/bin/sh", "-mc", JOB] if suspends else []) + [os.environ["PROGRAM"], "--forest", "1"],
         stdin=child_end,
         stdout=child_end,
+        start_new_session=suspends,
+        preexec_fn=take_terminal if suspends else None,
         env={"HOME": os.getcwd(), "TERM": "xterm-256color"},
     )
     os.close(child_end)
@@ -45,7 +57,7 @@ def play(steps, closes_window=False):
             assert game.wait(30) == -signal.SIGHUP
             return
 
-        os.write(terminal, b"q")
+        os.write(terminal, b"\x1a" if suspends else b"q")
         while read():
             pass
         assert game.wait(30) == 0
@@ -63,4 +75,7 @@ play([("", "falls in 8 turns"), (idle_season, "grew into fig 10"), ("\r", "Seaso
 
 # Closing the window loses nothing, even before the next autosave is due.
 play([("", "Season 2, turn 0"), ("...", "Season 2, turn 3")], closes_window=True)
-play([("", "Season 2, turn 3"), ((idle_season + "\r") * 5, "In 6 seasons here they raised 0 chicks")])
+
+# Nor does a game that's suspended at once and never resumed.
+play([("", "Season 2, turn 3"), ("...", "Season 2, turn 6")], suspends=True)
+play([("", "Season 2, turn 6"), ((idle_season + "\r") * 5, "In 6 seasons here they raised 0 chicks")])
