@@ -90,6 +90,23 @@ test "whatever was typed and however it ends, the folder holds the game" (choice
   expect save.load(folder_at("home")) == game
 }
 
+test "whatever was typed, it's saved within a second, or at once by Ctrl-Z" (choices: List<u8>) {
+  run_as_written()
+  (typed, game) = play(choices)
+  (last_key, wait) = each(("", 1s), ("\x1a", 10ms))
+  Stdin.after(100ms, typed + last_key)
+  Stdin.after(2s, "q")
+  (_, found) = tasks.all(
+    () => main(),
+    () => {
+      _ = tasks.sleep(100ms + wait)
+      save.load(folder_at("home"))
+    },
+  )
+
+  expect found == game
+}
+
 test "a damaged save is left alone" {
   run_as_written()
   Fs.files["home/forest.save"] = copy "shopping list".bytes
