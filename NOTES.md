@@ -30,6 +30,6 @@
 - Seeds are judged in the order that they fell, against the forest as it stood that season. Earlier seedlings crowd later ones, but don't shade them.
 - A sown tree bears for 5 seasons, and each of the 9 first trees for 1 to 5. A tree that falls leaves a gap. Between seasons, gaps also close from their edges, and storms open new ones.
 - While the window is too small to show the game, only `q` works.
-- The game is saved within a second of its start and of each move, and on the way out. The list of seeds' fates between seasons is shown once, and isn't saved.
+- The game is saved within a second of its start and of each move, before Ctrl-Z suspends it, and on the way out. The list of seeds' fates between seasons is shown once, and isn't saved.
 - A game stays with its folder, even if that's moved during play. The folder may be a link, but `forest.save` inside it may not.
 - When the last tree has fallen, `n` replaces the game with a new forest. `--forest` never replaces a saved game, and is refused if that's in another forest.

@@ -98,7 +98,14 @@ fn save_changes(folder: io.Folder, edit state: State) {
 fn autosave(folder: io.Folder, edit state: State) {
   claim identical(state.app.game, old state.app.game)
 
-  if ui.every("save", save_interval) {
+  // Ctrl-Z stops the timer with the program, so save first. The key then goes on to suspend it.
+  var is_due = ui.every("save", save_interval)
+  ui.intercept_keys(event => {
+    if event is :key(:char('z'), :ctrl) { is_due = true }
+    false
+  })
+
+  if is_due {
     state.app.warning.clear()
     save_changes(folder, edit state) catch e { state.app.warning = "Not saved: {e}" }
   }
