@@ -80,3 +80,22 @@ test "a seed becomes a tree that remembers it, bears for five seasons and leaves
 
   expect forest.trees.is_empty() and forest.fallen.size == 1 and forest.canopy.is_gap(seed.spot)
 }
+
+test "the years close a gap from its edges" {
+  // What's left is wide enough that no storm follows.
+  gap = grid.all_spots().filter(spot => spot.y <= 6)
+  var forest = Forest.without_trees(Canopy.with_gaps(gap)), rng = random.new(1)
+  _ = forest.pass_years([], edit rng)
+  expect forest.canopy.gaps == Set.of(gap.filter(spot => 1 <= spot.x <= 17 and 1 <= spot.y <= 5))
+}
+
+test "a sown tree may ripen on any turn of its cycle" {
+  var rng = random.new(1), turns = Set<Int>()
+  for _ in 0..1000 {
+    var forest = clearing()
+    tree = forest.sow(seed_at(:fig, 2, 2), edit rng).tree else panic("the clearing suits a fig")
+    turns.add(tree.ripens_on)
+  }
+
+  expect turns == Set.of(List.filled_by(50, turn => turn))
+}

@@ -118,3 +118,14 @@ test "through a long game, every tree traces back through dropped seeds to old g
     }
   }
 }
+
+test "a new season teaches him only the trees that he sees in fruit" (number: u64) {
+  var game = Game.new(number)
+  player.play_season(edit game, :gardener)
+  learned = game.season.learned
+  _ = game.pass_years()
+  for tree in game.forest.trees {
+    is_seen = tree.spot.hops_to(grid.nest) <= 4 and tree.is_ripe(0)
+    expect game.season.learned.has(tree.id) == (learned.has(tree.id) or is_seen)
+  }
+}

@@ -1,4 +1,5 @@
 import ./canopy { Canopy }
+import ./species { Species }
 
 const fig_spot = Spot { x: 10, y: 8 }
 const laurel_spot = Spot { x: 3, y: 8 }
@@ -126,4 +127,17 @@ test "on the last turn, a meal's seed still falls, but a weak hop isn't made" {
   expect season.bird.is_weak()
   season.repeat(1, :hop(:west))
   expect season.is_over() and season.turn() == 200 and season.bird.spot == fig_spot
+}
+
+test "each species bears its own crop, for its own time" {
+  (species, crop, ripe_for, cycle) =
+    each((Species.fig, 9, 25, 50), (Species.laurel, 8, 30, 70), (Species.nutmeg, 5, 40, 100))
+  var forest = Forest.without_trees(Canopy.with_gaps([]))
+  forest.add_old_growth(species, fig_spot, 0, 1)
+  var season = Season.new(forest, Set())
+  for turn in 0..200 {
+    expect season.fruit_at(fig_spot) == if turn % cycle < ripe_for { crop } else { 0 }
+    season.family.feed(100 - season.family.food)
+    _ = season.act(forest, :wait)
+  }
 }
