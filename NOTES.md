@@ -4,6 +4,10 @@
 - It doesn't say what happens to a seed that's still inside him when a season ends. Here he roosts where he is, and the seed falls there on its usual turn.
 - It doesn't say how the game ends. Here a bad season costs only its chicks, and the game goes on for as long as one feeding tree stands.
 - It doesn't say whether a season can be saved partway. Here it can.
+- It doesn't say whether the list of seeds' fates can be seen again. Here it's shown once between seasons, so a second Enter or a quit loses it. The almanac keeps only the seeds that grew.
+- It doesn't say what to do when the game can't be saved, as on a full disk or after its folder is deleted. Here play goes on under a warning, and `q` gives up the unsaved moves with an error, without asking first.
+- It doesn't say what happens to a save that's copied into the folder during play. Here the open game replaces it at its next save, so quit before restoring a backup.
+- It doesn't say how to show two things on one spot. Here the map shows one, so he or the nest can hide a troop, a troop can hide another, and a seed that won't grow can hide a `+`.
 
 ## Rules that must always hold
 1. The last fruit that I picked is the first that comes out of his throat.
@@ -30,6 +34,6 @@
 - Seeds are judged in the order that they fell, against the forest as it stood that season. Earlier seedlings crowd later ones, but don't shade them.
 - A sown tree bears for 5 seasons, and each of the 9 first trees for 1 to 5. A tree that falls leaves a gap. Between seasons, gaps also close from their edges, and storms open new ones.
 - While the window is too small to show the game, only `q` works.
-- The game is saved within a second of its start and of each move, before Ctrl-Z suspends it, and on the way out. The list of seeds' fates between seasons is shown once, and isn't saved.
+- The game is saved within a second of its start and of each move, before Ctrl-Z suspends it, and on the way out.
 - A game stays with its folder, even if that's moved during play. The folder may be a link, but `forest.save` inside it may not.
 - When the last tree has fallen, `n` replaces the game with a new forest. `--forest` never replaces a saved game, and is refused if that's in another forest.

@@ -18,7 +18,7 @@ It needs a terminal of at least 80 by 24. The game saves itself in `$XDG_DATA_HO
 | `?` | Show the rules and the map's symbols |
 | `q` | Quit |
 
-To begin, fill your throat at the ripe fig near the nest and stock the family up before the eggs hatch. After a meal, `+` marks the spots where its seed would grow.
+To begin, fill your throat at the ripe fig near the nest and stock the family up before the eggs hatch. While he has seeds inside him, `+` marks the spots where the next one to fall would grow.
 
 ## What's proved
 A key either leaves the game alone, or makes one move, or lets the years pass after a season has ended. The only other thing that it can do is replace a forest that has no trees left. Each move keeps these rules, which are written out in src/rules.stet:
@@ -36,7 +36,8 @@ Between seasons:
 Saving:
 - The bytes that are written for a game read back as that game, and opening a folder that has a save gives that game, never a new one.
 - Nothing is saved unless the old save was read or found to be missing, so one that can't be read is left alone.
-- Saving doesn't change the game, and a save that fails isn't taken for done. When the screen closes, the game is saved if it has changed, or else play ends in a failure.
+- The folder is opened once, and all reading and saving goes through it, so a save can't land in another folder that has since taken its name.
+- Saving doesn't change the game. Neither a new game nor one whose save failed is taken for saved. When the screen closes, an unsaved game is saved, or else play ends in a failure.
 
 The proofs are about calls that finish, so they don't rule out a panic. After one in a key's handler, the terminal library puts the game back as it was before that key. They also take it on trust that this library passes on each key and keeps the game between keys, and that the disk keeps what it was given.
 
@@ -44,6 +45,6 @@ The proofs are about calls that finish, so they don't rule out a panic. After on
 When a save is read, it's refused if its checksum is wrong, or if it breaks a rule about the game's state, as when a fruit is in two places.
 
 ## What's only tested
-Which key makes which move, and all that's shown on the screen, including the `+` forecast and the count of chicks raised. His strength, what he learns, the monkeys, storms, the first forest, how long a tree lives, when fruit ripens and rots and how much there is, and tracing a tree's ancestors beyond its own seed.
+Which key makes which move, that only `q` works in a window that's too small, and all that's shown on the screen, including the `+` forecast and the count of chicks raised. His strength, what he learns, the monkeys, how gaps open and close, the first forest, the food and eggs that a season starts with, how long a tree lives, when fruit ripens and rots and how much there is, and tracing a tree's ancestors beyond its own seed.
 
-So is the rest of saving: that the game is read from the file that it was saved in, handed to the screen as it was, and saved within a second of each move, that a failure is reported, that a crash or a power cut leaves a whole save, that the checksum notices damage, that two copies can't share a folder, and that the first release's saves still load.
+So is the rest of saving: that the game is read from the file that it was saved in, handed to the screen as it was, and saved within a second of each move and before Ctrl-Z, that a failure is reported, that a crash or a power cut leaves a whole save, that the checksum notices damage, that two copies can't share a folder, and that the first release's saves still load.
