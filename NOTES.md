@@ -1,13 +1,7 @@
 # Notes
 
 ## Open questions about the spec
-- It doesn't say what happens to a seed that's still inside him when a season ends. Here he roosts where he is, and the seed falls there on its usual turn.
-- It doesn't say how the game ends. Here a bad season costs only its chicks, and the game goes on for as long as one feeding tree stands.
-- It doesn't say whether a season can be saved partway. Here it can.
-- It doesn't say whether the list of seeds' fates can be seen again. Here it's shown once between seasons, so a second Enter or a quit loses it. The almanac keeps only the seeds that grew.
-- It doesn't say what to do when the game can't be saved, as on a full disk or after its folder is deleted. Here play goes on under a warning, and `q` gives up the unsaved moves with an error, without asking first.
-- It doesn't say what happens to a save that's copied into the folder during play. Here the open game replaces it at its next save, so quit before restoring a backup.
-- It doesn't say how to show two things on one spot. Here the map shows one, so he or the nest can hide a troop, a troop can hide another, and a seed that won't grow can hide a `+`.
+- It doesn't say what a quit does to a celebration that hasn't been seen. Here it waits until Enter is pressed on it, even after a restart, and is never shown again.
 
 ## Rules that must always hold
 1. The last fruit that I picked is the first that comes out of his throat.
@@ -16,6 +10,8 @@
 4. Every new tree grew from one particular seed that he dropped, on that spot and of that kind, and no seed grows two trees.
 5. A seed becomes a tree if its spot has enough light and isn't too crowded, and never otherwise.
 6. My forest is never lost. The game comes back as I left it, and a save that can't be read is left alone.
+7. Once the years have passed, every chick that ever fledged either has exactly one home or has left for good. Every home is fit, and at least 5 hops from every other.
+8. A gift is counted once, and a tree grows from it only by a seed that he drops.
 
 ## Other rules
 - A season is 200 turns. The three eggs hatch on turn 40, and whichever chicks are alive at the end fledge.
@@ -23,17 +19,30 @@
 - Every 10 turns in a row without food cost one egg or chick. The season ends when none is left.
 - His throat holds 8 fruits, and any that are left at the end of a season are lost.
 - His strength starts at 60, which is its most, and drops by 1 a turn. A meal adds twice the fruit's food. He can eat when he's full, just to sow.
+- When a season ends he roosts where he is, and any seed that's still inside him falls there on its usual turn.
 - With no strength he rests for a turn before each hop. A seed that's due on that turn falls where he rests, and if the season ends on it, he never makes the hop. He never dies.
 - The turn on which he eats is the first of its seed's 12.
 - An action that can't be done takes no turn.
 - A tree ripens on the same turns in every season. A fig bears 9 fruits that hang for 25 turns, a laurel 8 for 30, and a nutmeg 5 for 40.
 - He sees fruit up to 4 hops away, and monkeys anywhere. Once he has learned a tree's timing, he never forgets it.
-- There's a troop of monkeys for every 4 trees. Each goes for the nearest ripe tree that it can reach and no other troop is after, at two hops to his three. It eats a fruit a turn, and naps for 14 turns after every 6. In a shared tree he picks first.
+- There's a troop of monkeys for every 4 trees. Each goes for the nearest ripe tree that it can reach, that isn't a home and that no other troop is after, at two hops to his three. It eats a fruit a turn, and naps for 14 turns after every 6. In a shared tree he picks first.
 - A spot under leaves has no light. In a gap, light is the number of open spots in the 3 by 3 square around it.
 - Crowding is 3 for a feeding tree on the spot, plus 2 for each one hop away and 1 for each two hops away.
 - Seeds are judged in the order that they fell, against the forest as it stood that season. Earlier seedlings crowd later ones, but don't shade them.
 - A sown tree bears for 5 seasons, and each of the 9 first trees for 1 to 5. A tree that falls leaves a gap. Between seasons, gaps also close from their edges, and storms open new ones.
+- Fledglings are numbered in each forest, from young 1. A standing tree is fit if it was sown, and trees of both other kinds, sown or not, stand within 4 hops of it.
+- When the years pass, after trees have grown and fallen, a young keeps its home if that tree is still fit. Those that lost theirs, and the new fledglings, then choose in order of number. Each takes a fit tree that's at least 5 hops from every home: the one with the most seasons left, then the lowest number. One that finds none leaves for good.
+- A young eats 2 fruits of each of its tree's crops at once, including one that hangs on turn 0, and its seeds fall beyond the forest. Monkeys never eat in a home, but may pass through or sleep there. He picks there as anywhere.
+- If a chick has just fledged, and some kind has no tree after the years pass, he begins the season with a gift in his throat: one fruit of the missing kind that's worth least. It's fruit 1 of that season, and a tree that grows from it begins a new line. There's no gift if no tree stands.
+- The goal is four young with homes at once. The first time, a celebration follows the seeds' fates, and the season that had just ended is kept for good. Play goes on, and there can be more than four homes.
+- `*` replaces `+` where that seed's tree would be fit next season, and at least 5 hops from every home that would be kept, if no later seed fell. A home that this very seed would save counts as kept.
+- The page of the young says whether each home would be fit next season, counting the seeds on the ground but not those inside him. A season's fledglings aren't on it until the years have passed.
+- A save from before there were homes has none, and the chicks of its earlier seasons count as having left.
+- The list of seeds' fates is shown once between seasons, so a second Enter or a quit loses it. The almanac keeps only the seeds that grew.
+- The map shows one thing on each spot, so he or the nest can hide a troop, a troop can hide another, and a seed that won't grow can hide a `+` or a `*`. A home's letter is small and underlined, and so is that of a troop in it.
 - While the window is too small to show the game, only `q` works.
-- The game is saved within a second of its start and of each move, before Ctrl-Z suspends it, and on the way out.
+- The game is saved within a second of its start and of each move, before Ctrl-Z suspends it, and on the way out, even partway through a season.
+- If it can't be saved, play goes on under a warning, and `q` gives up the unsaved moves with an error, without asking first.
+- A save that's copied into the folder during play is replaced at the open game's next save, so quit before restoring a backup.
 - A game stays with its folder, even if that's moved during play. The folder may be a link, but `forest.save` inside it may not.
-- When the last tree has fallen, `n` replaces the game with a new forest. `--forest` never replaces a saved game, and is refused if that's in another forest.
+- A bad season costs only its chicks, and the game goes on for as long as one feeding tree stands. When the last has fallen, `n` replaces the game with a new forest. `--forest` never replaces a saved game, and is refused if that's in another forest.
