@@ -17,3 +17,5 @@ test "ten turns without food cost a chick, and a meal starts the count again" {
   for _ in 0..100 { nest.live_through(50) }
   expect nest.brood == 0
 }
+
+pub fn well_fed(brood: Brood) -> Family { Family { food: 100, brood } }

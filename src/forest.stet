@@ -5,6 +5,7 @@ import ./canopy { Canopy }
 import ./grid { Spot, nest }
 import ./hornbill { Seed }
 import ./species { Species }
+import ./young { Change, Home }
 
 const old_growth: [Species] = [:fig, :fig, :fig, :fig, :laurel, :laurel, :laurel, :nutmeg, :nutmeg]
 const old_growth_spacing = 4
@@ -46,6 +47,7 @@ pub type Forest {
   pub readonly fallen: List<Tree> = [],
   pub readonly season: Size = 1,
   last_id: TreeId = 0,
+  pub readonly homes: List<Home> = [],
 }
   // A sown tree stands where its seed fell, and is of that seed's species.
   claim every tree in @trees {
@@ -252,6 +254,11 @@ pub fn Forest.pass_years(edit self, seeds: [Seed], edit rng: Rng) -> Years {
   @season += 1
   weather(edit @canopy, @trees, fallen, edit rng)
   Years { fates, fallen }
+}
+
+// The young choose their homes once the years have passed.
+pub fn Forest.settle(edit self, earlier: Size, fledged: Size) -> List<Change> {
+  young.settle(edit @homes, @trees, earlier, fledged)
 }
 
 // Old gaps close, and falling trees and storms open new ones.

@@ -5,13 +5,17 @@ import ./forest { Forest, Prospect, Years }
 import ./hornbill { Seed }
 import ./rules
 import ./season { Action, Event, Season }
+import ./young { Change }
 
 pub type Game {
   // Everything that's left to chance follows from this.
   pub readonly number: u64,
   pub readonly forest: Forest,
   pub readonly season: Season,
-  fledged_earlier: Size = 0,
+  // The chicks of the seasons before this one. Those that have no home have left.
+  pub readonly fledged_earlier: Size = 0,
+  // Who settled, moved or left when the years last passed.
+  pub readonly changes: List<Change> = [],
 }
   // The years can't pass while a seed is still inside him.
   claim if @season.is_over() { @season.bird.gut.is_empty() }
@@ -35,6 +39,8 @@ pub fn Game.act(edit self, action: Action) -> List<Event> {
 pub fn Game.fledged(self) -> Int {
   @fledged_earlier + if @season.is_over() { @season.family.brood } else { 0 }
 }
+
+pub fn Game.young_gone(self) -> Int { @fledged_earlier - @forest.homes.size }
 
 pub fn Game.is_untouched(self) -> Bool { @forest.season == 1 and @season.turn() == 0 }
 pub fn Game.is_lost(self) -> Bool { @forest.trees.is_empty() }
@@ -64,9 +70,11 @@ pub fn Game.pass_years(edit self) -> Years {
 
   claim rules.is_fair_new_season(old self, self, result.fates)
 
+  earlier = @fledged_earlier
   @fledged_earlier = @fledged()
   var rng = random.stream(@number, @forest.season)
   years = @forest.pass_years(@season.bird.dropped, edit rng)
+  @changes = @forest.settle(earlier, @fledged_earlier)
   @season = Season.new(@forest, @season.learned)
   years
 }

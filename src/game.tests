@@ -1,9 +1,26 @@
+import ./family
 import ./grid { Spot }
 import ./player
 import ./species { Species }
 
 fn Game.wait_out_season(edit self) {
   while not @season.is_over() { _ = @act(:wait) }
+}
+
+// A game at the start of a season in this forest, where he knows every tree.
+pub fn staged_game(take forest: Forest, fledged_earlier: Size = 0) -> Game {
+  learned = Set.of(forest.trees.map(tree => tree.id))
+  Game { number: 1, forest, season: Season.new(forest, learned), fledged_earlier }
+}
+
+pub fn finish_season(edit game: Game, brood: family.Brood) {
+  season.wait_out(edit game.season, game.forest, brood)
+}
+
+// Ends the season with this many chicks, and lets the years pass.
+pub fn fledge(edit game: Game, brood: family.Brood) {
+  finish_season(edit game, brood)
+  _ = game.pass_years()
 }
 
 test "a forest that nobody sows is gone in five seasons" (number: u64) {

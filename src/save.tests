@@ -1,5 +1,6 @@
 import sim
 import system { FakeDisk }
+import ./game { fledge }
 import ./player
 
 // Returns a game that's partway through its third season.
@@ -65,4 +66,19 @@ test "the first release's save resumes at the end of a season" {
   expect game.season.is_over()
   expect game.pass_years().fates.map(fate => (fate.seed.fell_on, fate.tree?.id))
     == [(18, 10), (30, none)]
+}
+
+// This was written before the young had homes.
+const fourteen_chicks: [u8] = embed "golden/fourteen_chicks.save"
+
+test "an older save resumes with no homes, and its chicks have left" {
+  var game = decode(fourteen_chicks) else panic("it can't be read")
+  expect (game.forest.season, game.season.turn(), game.fledged()) == (6, 55, 14)
+  expect game.season.bird.throat.map(fruit => (fruit.number, fruit.species.name, fruit.tree))
+    == [(9, "fig", 15), (17, "laurel", 10), (18, "laurel", 10)]
+  expect game.season.crops.values() == [0, 3, 8, 9]
+  expect game.forest.homes.is_empty() and game.young_gone() == 14
+
+  fledge(edit game, 1)
+  expect game.changes == [:left(15)]
 }

@@ -141,3 +141,11 @@ test "each species bears its own crop, for its own time" {
     _ = season.act(forest, :wait)
   }
 }
+
+// He waits out the season, and this many chicks fledge.
+pub fn wait_out(edit season: Season, forest: Forest, brood: family.Brood) {
+  while not season.is_over() {
+    season.family = family.well_fed(brood)
+    if brood > 0 { _ = season.act(forest, :wait) }
+  }
+}

@@ -1,0 +1,117 @@
+import random
+import ./forest { old_tree, place, sown_tree, staged_forest }
+import ./game { Game, fledge, staged_game }
+import ./grid
+import ./player
+
+test "a home is a sown tree with both other kinds within 4 hops" {
+  (fig, nutmeg) = (sown_tree(10, :fig, place(0, 5)), old_tree(3, :nutmeg, place(0, 9)))
+  var near = staged_game(staged_forest([old_tree(2, :laurel, place(4, 5)), nutmeg, fig]))
+  fledge(edit near, 2)
+  expect near.forest.homes == [Home { young: 1, tree: fig }] and near.young_gone() == 1
+  expect near.changes == [:settled(Home { young: 1, tree: fig }), :left(2)]
+
+  var far = staged_game(staged_forest([old_tree(2, :laurel, place(5, 5)), nutmeg, fig]))
+  fledge(edit far, 2)
+  expect far.forest.homes.is_empty() and far.changes == [:left(1), :left(2)]
+}
+
+test "old growth is never a home" {
+  trees = Species.all.map(kind => old_tree(2 + Int(kind), kind, place(3, Int(kind))))
+  expect not trees.any(tree => is_fit(tree, trees))
+}
+
+test "the young choose the most seasons left, then the lowest number, 5 hops apart" {
+  (west, east) = (sown_tree(12, :fig, place(4, -2), 14), sown_tree(13, :fig, place(5, 2), 14))
+  elders = [sown_tree(10, :nutmeg, place(4, 2), 12), sown_tree(11, :laurel, place(4, 0), 12)]
+  trees = elders[..] + each([west, east], [east, west])
+  expect trees.all(tree => is_fit(tree, trees))
+
+  var game = staged_game(staged_forest(trees), 3)
+  fledge(edit game, 3)
+  expect game.changes
+    == [:settled(Home { young: 4, tree: west }), :settled(Home { young: 5, tree: east }), :left(6)]
+}
+
+// A sown fig, with an old laurel to its east and an old nutmeg to its west.
+pub fn grove(id: Size, north: Int, east: Int, nutmeg_until: Size = 20) -> List<Tree> {
+  [
+    sown_tree(id, :fig, place(north, east)),
+    old_tree(id + 1, :laurel, place(north, east + 1)),
+    old_tree(id + 2, :nutmeg, place(north, east - 1), nutmeg_until),
+  ]
+}
+
+test "a young that loses its home chooses before the new fledglings" {
+  (failing, far) = (grove(10, 5, -5, nutmeg_until: 9), grove(20, -5, 5))
+  var game = staged_game(staged_forest(failing + far, [Home { young: 4, tree: failing[0] }]), 6)
+  fledge(edit game, 1)
+  expect game.changes == [:moved(Home { young: 4, tree: far[0] }), :left(7)]
+  expect game.forest.homes == [Home { young: 4, tree: far[0] }] and game.young_gone() == 6
+}
+
+test "a tree that grows in the same years saves a home" {
+  (failing, far) = (grove(10, 5, -5, nutmeg_until: 9), grove(20, -5, 5))
+  home = Home { young: 4, tree: failing[0] }
+  seedbed = place(1, -5)
+  gaps = grid.all_spots().filter(spot => spot.hops_to(seedbed) <= 2)
+  var woods = staged_forest(failing + far, [home], gaps), rng = random.new(1)
+  _ = woods.pass_years([forest.seed_at(:nutmeg, seedbed.x, seedbed.y)], edit rng)
+  expect woods.settle(6, 7) == [:settled(Home { young: 7, tree: far[0] })]
+  expect woods.homes[0] == home
+}
+
+test "a young whose own tree falls leaves for good, even if a home comes free later" {
+  trees = grove(10, 5, -5)
+  last = sown_tree(9, :fig, place(4, -5), 9)
+  var game = staged_game(staged_forest(trees[1..] + [last], [Home { young: 1, tree: last }]), 1)
+  fledge(edit game, 0)
+  expect game.changes == [:left(1)] and game.forest.homes.is_empty()
+
+  var homes = List<Home>()
+  expect settle(edit homes, trees, 1, 1).is_empty() and homes.is_empty()
+}
+
+test "those that lose their homes choose by number, and can't crowd a home that's kept" {
+  (first, second) = (grove(10, 7, -7, nutmeg_until: 9), grove(20, 7, 7, nutmeg_until: 9))
+  (lasting, free) = (grove(30, -6, -6), grove(40, -6, 6))
+  too_close = sown_tree(5, :fig, place(-3, -5), 30)
+  homes: List<Home> = [
+    Home { young: 3, tree: lasting[0] },
+    Home { young: 2, tree: second[0] },
+    Home { young: 1, tree: first[0] },
+  ]
+
+  trees = first + second + lasting + free + [too_close, old_tree(6, :nutmeg, place(-2, -5))]
+  expect is_fit(too_close, trees)
+  var game = staged_game(staged_forest(trees, homes), 3)
+  fledge(edit game, 0)
+  expect game.changes == [:moved(Home { young: 1, tree: free[0] }), :left(2)]
+}
+
+test "through a long game, every chick has one home or has left for good" {
+  set_time_limit(120s)
+
+  // The gardener doesn't aim for homes, but makes a few by luck in these forests.
+  var game = Game.new(each(0, 5, 10)), gone = Set<Size>(), settled = 0
+  for _ in 0..25 {
+    player.play_season(edit game, :gardener)
+    _ = game.pass_years()
+    for change in game.changes {
+      if change is :left(young) { expect gone.add(young) } else { settled += 1 }
+    }
+
+    homes = game.forest.homes
+    expect game.young_gone() == gone.size
+    expect (homes.map(home => home.young) + gone.keys()).sorted()
+      == List.filled_by(game.fledged(), at => at + 1)
+    for home in homes {
+      near = game.forest.trees.filter(tree => tree.spot.hops_to(home.tree.spot) <= 4)
+      expect near.has(home.tree) and home.tree.id > 9
+      expect Set.of(near.map(tree => tree.species)).size == 3
+      expect homes.count(other => near.has(other.tree)) == 1
+    }
+  }
+
+  expect settled > 0
+}
