@@ -105,6 +105,15 @@ pub fn Forest.new(edit rng: Rng) -> Forest {
 
 pub fn Forest.tree_at(self, spot: Spot) -> Tree? { @trees.first_where(tree => tree.spot == spot) }
 
+pub fn Forest.young_at(self, spot: Spot) -> Size? {
+  @homes.first_where(home => home.tree.spot == spot)?.young
+}
+
+// The fruit that's left hanging when a tree ripens, once any young in it has eaten.
+pub fn Forest.crop_of(self, tree: Tree) -> Size {
+  tree.species.crop - if @young_at(tree.spot) is none { 0 } else { young.share }
+}
+
 // Returns the tree, then the one that bore its seed, and so on back to old growth.
 pub fn Forest.lineage(self, tree: Tree) -> List<Tree> {
   known = Map.of(@trees + @fallen, each => (each.id, each))

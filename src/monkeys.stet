@@ -55,13 +55,22 @@ pub fn Troop.take_turn(edit self, canopy: Canopy, ripe: [Spot], turn: Size) -> B
   true
 }
 
-// Moves every troop, and takes what they eat out of `crops`. No two go for the same tree.
-pub fn forage(edit troops: List<Troop>, canopy: Canopy, edit crops: Map<Spot, Size>, turn: Size) {
+// Moves every troop, and takes what they eat out of `crops`. No two go for the same tree, and
+// none goes for a home.
+pub fn forage(
+  edit troops: List<Troop>,
+  canopy: Canopy,
+  homes: [Spot],
+  edit crops: Map<Spot, Size>,
+  turn: Size,
+) {
   claim every spot: Spot { (crops.get(spot) else 0) <= ((old crops).get(spot) else 0) }
 
   for at in 0..troops.size {
     taken = (troops[..at] + troops[at + 1..]).filter_map(other => other.goal)
-    ripe = crops.filter((spot, fruit) => fruit > 0 and not taken.has(spot)).keys()
+    ripe = crops
+      .filter((spot, fruit) => fruit > 0 and not taken.has(spot) and not homes.has(spot))
+      .keys()
     if troops[at].take_turn(canopy, ripe, turn) { crops[troops[at].spot] -= 1 }
   }
 }

@@ -5,10 +5,15 @@ const near = Spot { x: 4, y: 0 }
 const far = Spot { x: 0, y: 9 }
 
 // Returns the troops and the crops after this many turns.
-fn after(turns: Int, take troops: List<Troop>, gaps: [Spot]) -> (List<Troop>, Map<Spot, Size>) {
+fn after(
+  turns: Int,
+  take troops: List<Troop>,
+  gaps: [Spot],
+  homes: [Spot] = [],
+) -> (List<Troop>, Map<Spot, Size>) {
   var crops = Map.of_pairs<Spot, Size>([(far, 9), (near, 9)])
   for turn in 0..turns {
-    forage(edit troops, Canopy.with_gaps(gaps), edit crops, turn)
+    forage(edit troops, Canopy.with_gaps(gaps), homes, edit crops, turn)
   }
 
   (troops, crops)
@@ -34,6 +39,14 @@ test "a troop goes around a gap" {
   }
 
   expect after(9, [Troop { spot: corner }], [gap]).0[0].spot == near
+}
+
+test "a troop passes through a home to the next ripe tree" {
+  beyond = Spot { x: 5, y: 0 }
+  walls = [Spot { x: 4, y: 1 }, Spot { x: 5, y: 1 }, Spot { x: 6, y: 0 }]
+  expect after(2, [Troop { spot: beyond }], walls, [near]).0[0].spot == near
+  (troops, crops) = after(30, [Troop { spot: beyond }], walls, [near])
+  expect troops[0].spot == far and crops[near] == 9 and crops[far] == 3
 }
 
 test "two troops split up" {

@@ -58,7 +58,7 @@ pub fn Season.new(forest: Forest, take learned: Set<TreeId>) -> Season {
   }
 
   for tree in forest.trees {
-    if tree.is_ripe(0) { season.crops[tree.spot] = tree.species.crop }
+    if tree.is_ripe(0) { season.crops[tree.spot] = forest.crop_of(tree) }
   }
 
   var events = List<Event>()
@@ -168,7 +168,8 @@ fn Season.end_turn(edit self, forest: Forest, edit events: List<Event>) {
   was_weak = @bird.is_weak()
   seeds_before = @bird.dropped.size
   @family.live_through(@turn())
-  monkeys.forage(edit @troops, forest.canopy, edit @crops, @turn())
+  homes = forest.homes.map(home => home.tree.spot)
+  monkeys.forage(edit @troops, forest.canopy, homes, edit @crops, @turn())
   @bird.end_turn()
   @ripen(forest)
   @look_around(forest, edit events)
@@ -210,7 +211,7 @@ fn Season.ripen(edit self, forest: Forest) {
   }
 
   for tree in forest.trees {
-    if tree.ripens_at(@turn()) { @crops[tree.spot] = tree.species.crop }
+    if tree.ripens_at(@turn()) { @crops[tree.spot] = forest.crop_of(tree) }
     if not tree.is_ripe(@turn()) { _ = @crops.swap_remove(tree.spot) }
   }
 }

@@ -1,5 +1,7 @@
 import ./canopy { Canopy }
+import ./forest { sown_tree, staged_forest }
 import ./species { Species }
+import ./young { Home }
 
 const fig_spot = Spot { x: 10, y: 8 }
 const laurel_spot = Spot { x: 3, y: 8 }
@@ -140,6 +142,33 @@ test "each species bears its own crop, for its own time" {
     season.family.feed(100 - season.family.food)
     _ = season.act(forest, :wait)
   }
+}
+
+// A forest with one tree, which is beside the nest and is young 1's home.
+fn one_home(species: Species, ripens_on: Size) -> Forest {
+  tree = Tree { ..sown_tree(2, species, fig_spot), ripens_on }
+  staged_forest([tree], [Home { young: 1, tree }])
+}
+
+test "a young eats 2 of each crop at once, and monkeys take none of the rest" {
+  (species, crop) = each((Species.fig, 7), (Species.laurel, 6), (Species.nutmeg, 3))
+  forest = one_home(species, each(0, 10, species.cycle - 1))
+  var season = Season.new(forest, Set())
+  season.troops = [Troop { spot: each(fig_spot, Spot { x: 11, y: 8 }) }]
+  for turn in 0..200 {
+    expect season.fruit_at(fig_spot) == if forest.trees[0].is_ripe(turn) { crop } else { 0 }
+    expect season.troops[0].goal is none and season.bird.dropped.is_empty()
+    season.family.feed(100 - season.family.food)
+    _ = season.act(forest, :wait)
+  }
+}
+
+test "he picks in a home as anywhere" {
+  forest = one_home(:fig, 0)
+  var season = Season.new(forest, Set())
+  _ = season.act(forest, :hop(:east))
+  for _ in 0..7 { _ = season.act(forest, :pick) }
+  expect season.act(forest, :pick) fails :no_fruit
 }
 
 // He waits out the season, and this many chicks fledge.

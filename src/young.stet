@@ -8,6 +8,9 @@ pub const reach = 4
 // Homes are at least this many hops apart.
 pub const spacing = 5
 
+// A young eats this many fruits of each of its tree's crops.
+pub const share = 2
+
 // A forest's fledglings are numbered from 1.
 pub data Home { young: Size, tree: Tree }
 

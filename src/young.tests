@@ -89,6 +89,25 @@ test "those that lose their homes choose by number, and can't crowd a home that'
   expect game.changes == [:moved(Home { young: 1, tree: free[0] }), :left(2)]
 }
 
+test "once its young has gone, a tree bears in full and monkeys eat there again" {
+  // The only troop begins asleep in the fig, which is the farthest tree.
+  fig = sown_tree(10, :fig, place(0, 8))
+  others = [
+    old_tree(2, :laurel, place(0, 5)),
+    old_tree(3, :nutmeg, place(0, 4), 9),
+    old_tree(4, :laurel, place(0, -4)),
+    old_tree(5, :laurel, place(4, 0)),
+  ]
+
+  var game = staged_game(staged_forest(others[..] + [fig], [Home { young: 1, tree: fig }]), 1)
+  for (ripe, left) in [(7, 7), (9, 3)] {
+    expect game.season.fruit_at(fig.spot) == ripe and game.season.troops[0].spot == fig.spot
+    for _ in 0..20 { _ = game.act(:wait) }
+    expect game.season.fruit_at(fig.spot) == left
+    fledge(edit game, 0)
+  }
+}
+
 test "through a long game, every chick has one home or has left for good" {
   set_time_limit(120s)
 
