@@ -28,6 +28,7 @@ fn prospects(game: Game, tree: Tree) -> Text {
 fn origin(tree: Tree) -> Text {
   match tree.origin {
     :old_growth => "It's old growth, and was here before him."
+    :sown(season, seed) if seed.fruit.tree is none => "It came from a gift in season {season}, eaten on turn {seed.eaten_on}, dropped on turn {seed.fell_on}."
     :sown(season, seed) => "Its seed: fruit {seed.fruit.number} of season {season}, eaten on turn {seed.eaten_on}, dropped on turn {seed.fell_on}."
   }
 }

@@ -114,12 +114,12 @@ pub fn Forest.crop_of(self, tree: Tree) -> Size {
   tree.species.crop - if @young_at(tree.spot) is none { 0 } else { young.share }
 }
 
-// Returns the tree, then the one that bore its seed, and so on back to old growth.
+// Returns the tree, then the one that bore its seed, and so on back to old growth or a gift.
 pub fn Forest.lineage(self, tree: Tree) -> List<Tree> {
   known = Map.of(@trees + @fallen, each => (each.id, each))
   var line: List<Tree> = [tree]
-  while line[line.size - 1].origin is :sown(_, seed) {
-    line.push(known.get(seed.fruit.tree) else panic("every tree is standing or fallen"))
+  while line[line.size - 1].origin is :sown(_, seed) and seed.fruit.tree is some(parent) {
+    line.push(known.get(parent) else panic("every tree is standing or fallen"))
   }
 
   line

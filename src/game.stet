@@ -75,6 +75,7 @@ pub fn Game.pass_years(edit self) -> Years {
   var rng = random.stream(@number, @forest.season)
   years = @forest.pass_years(@season.bird.dropped, edit rng)
   @changes = @forest.settle(earlier, @fledged_earlier)
-  @season = Season.new(@forest, @season.learned)
+  gift = young.parting_gift(@season.family.brood, @forest.trees)
+  @season = Season.new(@forest, @season.learned, gift)
   years
 }

@@ -1,5 +1,6 @@
 import ./family
 import ./grid { Spot }
+import ./hornbill { Fruit }
 import ./player
 import ./species { Species }
 
@@ -114,10 +115,11 @@ test "the forecast for a seed is what the years bring" (number: u64) {
   expect game.pass_years().fates.map(fate => fate.tree is not none) == forecast
 }
 
-test "through a long game, every tree traces back through dropped seeds to old growth" {
+test "through a long game, every tree traces back through dropped seeds to old growth or a gift" {
   set_time_limit(120s)
-  var game = Game.new(1), dropped = List<(Size, Seed)>()
+  var game = Game.new(1), dropped = List<(Size, Seed)>(), gifts = List<(Size, Fruit)>()
   for _ in 0..40 {
+    for gift in game.season.bird.throat { gifts.push((game.forest.season, gift)) }
     player.play_season(edit game, :gardener)
     for seed in game.season.bird.dropped { dropped.push((game.forest.season, seed)) }
     _ = game.pass_years()
@@ -129,7 +131,10 @@ test "through a long game, every tree traces back through dropped seeds to old g
     and Set.of(all_trees.map(tree => tree.id)).size == all_trees.size
   for tree in all_trees {
     line = game.forest.lineage(tree)
-    expect line[line.size - 1].id <= 9 and line.all(elder => elder.species == tree.species)
+    founder = line[line.size - 1]
+    expect founder.id <= 9
+      or (founder.origin is :sown(bred, first) and gifts.has((bred, first.fruit)))
+    expect line.all(elder => elder.species == tree.species)
     if tree.origin is :sown(season, seed) {
       _ = dropped.remove(dropped.find((season, seed)) else panic("no unused seed gave {tree.id}"))
     }

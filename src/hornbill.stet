@@ -9,8 +9,9 @@ pub const max_energy = 60
 
 pub type Energy = Int where 0 <= it <= max_energy
 
-// A season's fruits are numbered from 1 as they're picked. `tree` is the one that bore it.
-pub data Fruit { number: Size, species: Species, tree: Size }
+// A season's fruits are numbered from 1 as they're picked. `tree` is the one that bore it, and is
+// none for a gift, which counts as the first pick.
+pub data Fruit { number: Size, species: Species, tree: Size? }
 pub data Meal { fruit: Fruit, eaten_on: Size }
 pub data Seed { fruit: Fruit, eaten_on: Size, fell_on: Size, spot: Spot }
 
@@ -66,7 +67,10 @@ pub spec fn meals(dropped: [Seed], gut: [Meal]) -> [Meal] {
   dropped.map(seed => Meal { fruit: seed.fruit, eaten_on: seed.eaten_on }) + gut
 }
 
-pub fn Hornbill.new() -> Hornbill { Hornbill {} }
+pub fn Hornbill.new(gift: Species? = none) -> Hornbill {
+  species = gift else return Hornbill {}
+  Hornbill { picked: 1, throat: [Fruit { number: 1, species, tree: none }] }
+}
 
 pub fn Hornbill.has_room(self) -> Bool { @throat.size < throat_size }
 pub fn Hornbill.is_weak(self) -> Bool { @energy == 0 }

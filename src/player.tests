@@ -6,7 +6,7 @@ import ./season { Action }
 // A `forager` lets seeds fall where they may. A `gardener` goes out of his way to place them.
 pub type Habit = forager | gardener
 
-fn head_for(from: Spot, to: Spot) -> Action {
+pub fn head_for(from: Spot, to: Spot) -> Action {
   direction = grid.Direction.all.first_where(way => {
     from.toward(way) is some(next) and next.hops_to(to) < from.hops_to(to)
   }) else return :wait

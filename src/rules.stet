@@ -2,11 +2,12 @@
 //
 // This is only for claims. It spells out the game's numbers and shares no helpers with the code
 // that it judges, so that one slip can't change both.
-import ./forest { Fate, Forest, years_are_fair }
+import ./forest { Fate, Forest, Tree, years_are_fair }
 import ./game { Game }
 import ./grid { Direction, Spot }
 import ./hornbill { Fruit, Meal, meals }
 import ./season { Action, Season }
+import ./species { Species }
 
 spec fn one_if(condition: Bool) -> Int {
   if condition { 1 } else { 0 }
@@ -60,7 +61,8 @@ pub spec fn throat_is_a_stack(was: Season, now: Season, forest: Forest, action: 
       and after == before + [fruit]
       and fruit.number == was.bird.picked + 1
       and forest.trees.any(
-        tree => (tree.id, tree.species, tree.spot) == (fruit.tree, fruit.species, was.bird.spot)
+        tree => fruit.tree == tree.id
+          and (tree.species, tree.spot) == (fruit.species, was.bird.spot)
       )
     :pass | :eat => before.last() is some(fruit) and before == after + [fruit]
     :hop(_) | :wait => after == before
@@ -198,6 +200,20 @@ pub spec fn is_fair_move(earlier: Game, later: Game, action: Action) -> Bool {
     and only_hunger_kills(was, now, action)
 }
 
+// He begins with one gift, of the poorest kind that has no tree, just if a chick has fledged and
+// some tree stands. Otherwise his throat is empty.
+spec fn gift_is_fair(fledged: Int, trees: [Tree], throat: [Fruit]) -> Bool {
+  has_fig = any tree in trees { tree.species == :fig }
+  has_laurel = any tree in trees { tree.species == :laurel }
+  has_nutmeg = any tree in trees { tree.species == :nutmeg }
+  if fledged == 0 or trees.size == 0 or (has_fig and has_laurel and has_nutmeg) {
+    return throat.size == 0
+  }
+
+  species: Species = if not has_fig { :fig } else if not has_laurel { :laurel } else { :nutmeg }
+  throat == [Fruit { number: 1, species, tree: none }]
+}
+
 // The years pass only once every meal's seed is on the ground, and the next season starts afresh.
 pub spec fn is_fair_new_season(earlier: Game, later: Game, fates: [Fate]) -> Bool {
   (was, now) = (earlier.season.bird, later.season.bird)
@@ -206,5 +222,6 @@ pub spec fn is_fair_new_season(earlier: Game, later: Game, fates: [Fate]) -> Boo
     and years_are_fair(earlier.forest, later.forest, was.dropped, fates)
     and later.number == earlier.number
     and now.turn == 0
-    and now.picked == 0
+    and now.picked == now.throat.size
+    and gift_is_fair(earlier.season.family.brood, later.forest.trees, now.throat)
 }

@@ -1,6 +1,7 @@
 import sim
 import system { FakeDisk }
-import ./game { fledge }
+import ./forest { old_tree, place, staged_forest }
+import ./game { fledge, staged_game }
 import ./player
 
 // Returns a game that's partway through its third season.
@@ -74,11 +75,19 @@ const fourteen_chicks: [u8] = embed "golden/fourteen_chicks.save"
 test "an older save resumes with no homes, and its chicks have left" {
   var game = decode(fourteen_chicks) else panic("it can't be read")
   expect (game.forest.season, game.season.turn(), game.fledged()) == (6, 55, 14)
-  expect game.season.bird.throat.map(fruit => (fruit.number, fruit.species.name, fruit.tree))
-    == [(9, "fig", 15), (17, "laurel", 10), (18, "laurel", 10)]
+  expect game.season.bird.throat.map(fruit => (fruit.number, fruit.species.name))
+    == [(9, "fig"), (17, "laurel"), (18, "laurel")]
+  expect game.season.bird.throat.filter_map(fruit => fruit.tree) == [15, 10, 10]
   expect game.season.crops.values() == [0, 3, 8, 9]
   expect game.forest.homes.is_empty() and game.young_gone() == 14
 
   fledge(edit game, 1)
   expect game.changes == [:left(15)]
+}
+
+test "a gift is still just one fruit after a restart" {
+  var game = staged_game(staged_forest([old_tree(2, :fig, place(0, 1))]))
+  fledge(edit game, 1)
+  restored = decode(encode(game)) else panic("it can't be read back")
+  expect restored == game and restored.season.bird.throat.size == 1
 }

@@ -6,6 +6,7 @@ import ./grid { Direction, Spot, nest }
 import ./hornbill { Fruit, Hornbill, Seed, meals }
 import ./monkeys { Troop }
 import ./rules
+import ./species { Species }
 
 pub const length = 200
 
@@ -48,9 +49,9 @@ pub type Season {
 
 pub Season is Bytes
 
-pub fn Season.new(forest: Forest, take learned: Set<TreeId>) -> Season {
+pub fn Season.new(forest: Forest, take learned: Set<TreeId>, gift: Species? = none) -> Season {
   var season = Season {
-    bird: Hornbill.new(),
+    bird: Hornbill.new(gift),
     family: Family.new(),
     troops: monkeys.arrive(forest),
     crops: Map(),
@@ -115,7 +116,7 @@ fn Season.pick(edit self, forest: Forest) -> Fruit {
     @fruit_at(@bird.spot) == (old self).fruit_at(@bird.spot) - 1
       and @bird.throat == old @bird.throat + [result]
       and forest.trees.any(
-        tree => (tree.id, tree.species, tree.spot) == (result.tree, result.species, @bird.spot)
+        tree => result.tree == tree.id and (tree.species, tree.spot) == (result.species, @bird.spot)
       )
   }
 

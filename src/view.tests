@@ -1,5 +1,6 @@
 // A Session runs the view with no terminal.
-import ./game { Game }
+import ./forest { old_tree, place, staged_forest }
+import ./game { Game, finish_season, fledge, staged_game }
 import ./player
 
 fn render(edit app: App, keys: Str, size: (Int, Int) = (80, 24)) -> Text {
@@ -174,4 +175,23 @@ test "any keys can be held down on any page" (number: u64, presses: List<(u8, u8
 
 test "the nest can be seen while he's at it" {
   expect screen_after("").contains("[@]") and screen_after("l").contains(`[|]\@/`)
+}
+
+test "a gift's seed is called a gift, and its tree begins a new line" {
+  var game = staged_game(staged_forest([old_tree(2, :fig, place(0, 1))]))
+  fledge(edit game, 1)
+  seedbed = grid.all_spots()
+      .filter(spot => game.forest.prospect(:laurel, spot) is :suitable)
+      .min_by(spot => spot.hops_to(nest))
+    else panic("storms have opened gaps")
+  var app = App.new(game)
+  expect render(edit app, "").contains("next out: laurel +14")
+  while app.game.season.turn() < 20 { app.act(player.head_for(app.game.season.bird.spot, seedbed)) }
+  _ = render(edit app, "e")
+  finish_season(edit app.game, 1)
+  expect render(edit app, "\r").contains("laurel gift turn 32")
+
+  screen = render(edit app, "\rtj")
+  expect screen.contains("It came from a gift in season 10, eaten on turn 20, dropped on turn 32.")
+  expect screen.lines().any(line => line.trim() == "Its line: laurel 101")
 }

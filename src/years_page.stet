@@ -2,10 +2,16 @@
 import extra/tui { Frame }
 import ./forest { Fate, Years }
 import ./game { Game }
+import ./hornbill { Fruit }
 import ./paint
 import ./words
 
 const list_rows = 16
+
+fn source(fruit: Fruit) -> Text {
+  tree = fruit.tree else return "{fruit.species.name} gift"
+  "{fruit.species.name} {tree}"
+}
 
 fn outcome(fate: Fate) -> Text {
   species = fate.seed.fruit.species
@@ -34,7 +40,7 @@ pub fn draw(edit frame: Frame, game: Game, years: Years, scroll: Size) {
       paint.letter(seed.fruit.species).lower_ascii(),
       paint.unripe(seed.fruit.species),
     )
-    frame.put(4, row, "{seed.fruit.species.name} {seed.fruit.tree}", style)
+    frame.put(4, row, source(seed.fruit), style)
     frame.put(16, row, "turn {seed.fell_on}", style)
     frame.put(26, row, words.bearing(seed.spot), style)
     frame.put(36, row, "{fate.light}", style)

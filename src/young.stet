@@ -37,6 +37,12 @@ fn best_vacancy(trees: [Tree], homes: [Home]) -> Tree? {
   trees.filter(tree => is_vacant(tree, trees, homes)).min_by(tree => (-tree.last_season, tree.id))
 }
 
+// What the fledglings leave him: the kind that's worth least, of those that have no tree.
+pub fn parting_gift(fledglings: Size, trees: [Tree]) -> Species? {
+  if fledglings == 0 or trees.is_empty() { return none }
+  Species.all.filter(kind => not trees.any(tree => tree.species == kind)).min_by(kind => kind.food)
+}
+
 // The young numbered above `earlier`, and up to `fledged`, are new. They and those that have lost
 // their homes choose in order of number.
 pub fn settle(edit homes: List<Home>, trees: [Tree], earlier: Size, fledged: Size) -> List<Change> {

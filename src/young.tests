@@ -1,7 +1,9 @@
 import random
+import ./family { Brood }
 import ./forest { old_tree, place, sown_tree, staged_forest }
 import ./game { Game, fledge, staged_game }
 import ./grid
+import ./hornbill { Fruit }
 import ./player
 
 test "a home is a sown tree with both other kinds within 4 hops" {
@@ -106,6 +108,39 @@ test "once its young has gone, a tree bears in full and monkeys eat there again"
     expect game.season.fruit_at(fig.spot) == left
     fledge(edit game, 0)
   }
+}
+
+// Returns what's in his throat after this many chicks fledge, if only these kinds then stand.
+fn gifts(brood: Brood, kinds: [Species]) -> List<Species> {
+  falling = Species.all.map(kind => old_tree(2 + Int(kind), kind, place(5, Int(kind)), 9))
+  lasting = kinds.map(kind => old_tree(5 + Int(kind), kind, place(3, Int(kind))))
+  var game = staged_game(staged_forest(falling + lasting), 6)
+  fledge(edit game, brood)
+  game.season.bird.throat.map(fruit => fruit.species)
+}
+
+test "fledglings leave one fruit, of the poorest kind that has no tree" {
+  brood: Brood = each(1, 2, 3)
+  expect gifts(brood, [:fig]) == [:laurel] and gifts(brood, [:fig, :nutmeg]) == [:laurel]
+  expect gifts(brood, [:laurel]) == [:fig] and gifts(brood, [:nutmeg]) == [:fig]
+  expect gifts(brood, [:laurel, :nutmeg]) == [:fig] and gifts(brood, [:fig, :laurel]) == [:nutmeg]
+  expect gifts(brood, Species.all).is_empty() and gifts(brood, []).is_empty()
+  expect gifts(0, [:fig]).is_empty()
+}
+
+test "a gift is fruit 1, comes out after his picks, and is lost if he keeps it" {
+  var game = staged_game(staged_forest([old_tree(2, :fig, place(0, 1))]))
+  fledge(edit game, 1)
+  var keeper = copy game
+  _ = game.act(:hop(:east))
+  _ = game.act(:pick)
+  _ = game.act(:hop(:west))
+  expect game.act(:pass) == [:passed(Fruit { number: 2, species: :fig, tree: 2 })]
+  expect game.act(:pass) == [:passed(Fruit { number: 1, species: :laurel, tree: none })]
+  expect game.season.family.food == 80 + 9 + 14 - 5 and game.season.bird.throat.is_empty()
+
+  fledge(edit keeper, 0)
+  expect keeper.season.bird.throat.is_empty() and keeper.forest.trees.size == 1
 }
 
 test "through a long game, every chick has one home or has left for good" {
