@@ -6,6 +6,7 @@ import ./map
 import ./paint
 import ./panel
 import ./words
+import ./young
 
 const list_rows = 17
 
@@ -13,7 +14,7 @@ fn timing(game: Game, tree: Tree) -> Text {
   if not game.season.learned.has(tree.id) { return "He hasn't learned when it ripens." }
   species = tree.species
   first = tree.ripens_on % species.cycle
-  "It bears {species.crop} fruits on turns {first}, {first + species.cycle} and so on, and they hang for {species.ripe_for} turns."
+  "It bears {game.forest.crop_of(tree)} fruits on turns {first}, {first + species.cycle} and so on, and they hang for {species.ripe_for} turns."
 }
 
 fn prospects(game: Game, tree: Tree) -> Text {
@@ -52,10 +53,8 @@ pub fn draw(edit frame: Frame, game: Game, selected: Size) {
 
   frame.put(panel.left, 0, "{selected + 1} of {game.forest.trees.size}", paint.faint)
   tree = game.forest.trees[selected]
-  map.put(edit frame, tree.spot, Run {
-    text: ">{paint.letter(tree.species)}<",
-    style: paint.chosen,
-  })
+  pointer = Run { text: ">{paint.letter(tree.species)}<", style: paint.chosen }
+  map.put(edit frame, tree.spot, map.mark_if_home(game, tree.spot, pointer))
 
   frame.put(
     0,
@@ -67,6 +66,15 @@ pub fn draw(edit frame: Frame, game: Game, selected: Size) {
   frame.put(0, 20, origin(tree), paint.plain)
   if tree.origin is not :old_growth {
     frame.put(0, 21, "Its line: {family_line(game.forest.lineage(tree))}", paint.plain)
+  }
+
+  if game.forest.young_at(tree.spot) is some(number) {
+    frame.put(
+      0,
+      22,
+      "Home of young {number}, who eats {young.share} fruits of each crop and leaves {game.forest.crop_of(tree)}.",
+      paint.good,
+    )
   }
 
   frame.put(0, 23, "arrows choose a tree   t back   q quit", paint.faint)

@@ -33,8 +33,21 @@ pub fn put(edit frame: Frame, spot: Spot, run: Run) {
   frame.put(spot.x * 3, spot.y + 1, run.text, run.style)
 }
 
-// Shows only what he can see or has learned.
+// All three columns are in use, so a home is marked by making its letter small.
+pub fn as_home(run: Run) -> Run {
+  Run { text: run.text.lower_ascii(), style: Style { ..run.style, bold: true, underline: true } }
+}
+
+pub fn mark_if_home(game: Game, spot: Spot, run: Run) -> Run {
+  if game.forest.young_at(spot) is none { run } else { as_home(run) }
+}
+
 pub fn crown(game: Game, tree: Tree) -> Run {
+  mark_if_home(game, tree.spot, fruit_mark(game, tree))
+}
+
+// Shows only what he can see or has learned.
+fn fruit_mark(game: Game, tree: Tree) -> Run {
   (season, letter) = (game.season, paint.letter(tree.species))
   (ripe, unripe) = (paint.ripe(tree.species), paint.unripe(tree.species))
   if not season.learned.has(tree.id) { return Run { text: "{letter} ?", style: unripe } }
@@ -52,7 +65,10 @@ pub fn crown(game: Game, tree: Tree) -> Run {
 fn troop_mark(game: Game, troop: Troop) -> Run {
   tree = game.forest.tree_at(troop.spot) else return Run { text: "oMo", style: monkey }
   letter = if troop.nap_left > 0 { "Z" } else { "M" }
-  Run { text: letter + crown(game, tree).text[1..], style: monkey }
+  mark_if_home(game, tree.spot, Run {
+    text: letter + fruit_mark(game, tree).text[1..],
+    style: monkey,
+  })
 }
 
 fn ground(game: Game, spot: Spot) -> Run {

@@ -73,6 +73,7 @@ fn draw_gut(edit frame: Frame, bird: Hornbill) {
 pub fn draw(edit frame: Frame, game: Game) {
   bird = game.season.bird
   draw_family(edit frame, game.season)
+  frame.put(left, 5, "homes: {words.homes(game)}", paint.plain)
   frame.put(left, 6, "HIS STRENGTH", paint.strong)
   if bird.is_weak() { frame.put(left + 13, 6, "weak!", paint.alarm) }
   draw_bar(edit frame, 7, bird.energy, hornbill.max_energy)

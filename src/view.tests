@@ -2,6 +2,7 @@
 import ./forest { old_tree, place, staged_forest }
 import ./game { Game, finish_season, fledge, staged_game }
 import ./player
+import ./young { Home, grove }
 
 fn render(edit app: App, keys: Str, size: (Int, Int) = (80, 24)) -> Text {
   var session = ui.Session.new(size)
@@ -194,4 +195,37 @@ test "a gift's seed is called a gift, and its tree begins a new line" {
   screen = render(edit app, "\rtj")
   expect screen.contains("It came from a gift in season 10, eaten on turn 20, dropped on turn 32.")
   expect screen.lines().any(line => line.trim() == "Its line: laurel 101")
+}
+
+// Young 4 lives in fig 10, which is three hops north of the nest.
+fn one_home(ripens_on: Size = 0) -> App {
+  var trees = grove(10, 3, 0)
+  trees[0].ripens_on = ripens_on
+  App.new(staged_game(staged_forest(trees, [Home { young: 4, tree: trees[0] }]), 6))
+}
+
+test "the season's screen counts the homes, and marks each without hiding its fruit or timing" {
+  expect screen_after("").contains("homes: 0 of 4")
+  var ripe = one_home(), unripe = one_home(12)
+  expect render(edit ripe, "").contains("homes: 1 of 4")
+  expect render(edit ripe, "").contains("N●5f●7L●8")
+  expect render(edit ripe, "jj").contains("N●?f●?L●?")
+  expect render(edit unripe, "").contains("N●5f12L●8")
+}
+
+test "a home is still marked while monkeys sleep in it" {
+  trees = grove(10, 3, 0)
+  lair = forest.sown_tree(20, :fig, place(5, 0))
+  var app = App.new(staged_game(staged_forest(trees + [lair], [Home { young: 1, tree: lair }]), 1))
+  expect render(edit app, "").contains("z●?")
+}
+
+test "the almanac names a home's young, and gives its smaller crop" {
+  var app = one_home()
+  screen = render(edit app, "t")
+  expect screen.contains("Home of young 4, who eats 2 fruits of each crop and leaves 7.")
+  expect screen.contains("It bears 7 fruits")
+    and screen.contains(">f<")
+    and screen.contains("f●7 fig 10")
+  expect not render(edit app, "j").contains("young")
 }

@@ -5,12 +5,15 @@ import ./grid { Spot, nest }
 import ./hornbill
 import ./season { Event }
 import ./species { Species }
+import ./young
 
 pub fn tree_name(tree: Tree) -> Text { "{tree.species.name} {tree.id}" }
 
 pub fn turns(count: Int) -> Text { count.with_noun("turn", "turns") }
 
 pub fn chicks(count: Int) -> Text { count.with_noun("chick", "chicks") }
+
+pub fn homes(game: Game) -> Text { "{game.forest.homes.size} of {young.goal}" }
 
 // Gives a spot in hops from the nest, as in "3N 2W".
 pub fn bearing(spot: Spot) -> Text {

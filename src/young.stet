@@ -2,6 +2,9 @@
 import ./forest { Tree }
 import ./species { Species }
 
+// The goal is this many homes at once.
+pub const goal = 4
+
 // A young needs the other two kinds of tree within this many hops of its home.
 pub const reach = 4
 
