@@ -160,6 +160,17 @@ spec fn suits(gaps: Set<Spot>, trees: [Tree], seed: Seed) -> Bool {
   }
 }
 
+fn Forest.seedling(self, seed: Seed, id: TreeId, ripens_on: Size) -> Tree {
+  Tree {
+    id,
+    species: seed.fruit.species,
+    spot: seed.spot,
+    ripens_on,
+    last_season: @season + bearing_seasons,
+    origin: :sown(@season, seed),
+  }
+}
+
 fn Forest.sow(edit self, seed: Seed, edit rng: Rng) -> Fate {
   claim result.seed == seed
   claim (result.tree is not none) == suits(old @canopy.gaps, old @trees, seed)
@@ -178,15 +189,7 @@ fn Forest.sow(edit self, seed: Seed, edit rng: Rng) -> Fate {
   if @prospect(species, spot) is not :suitable { return fate }
 
   @last_id += 1
-  tree = Tree {
-    id: @last_id,
-    species,
-    spot,
-    ripens_on: rng.below(species.cycle),
-    last_season: @season + bearing_seasons,
-    origin: :sown(@season, seed),
-  }
-
+  tree = @seedling(seed, @last_id, rng.below(species.cycle))
   @trees.push(tree)
   Fate { ..fate, tree }
 }
@@ -197,6 +200,19 @@ pub fn Forest.with_seedlings(self, seeds: [Seed]) -> Forest {
   var forest = copy self, rng = random.new(0)
   for seed in seeds { _ = forest.sow(seed, edit rng) }
   forest
+}
+
+// The trees that will still stand next season.
+pub fn Forest.lasting_trees(self) -> List<Tree> {
+  @trees.filter(tree => tree.last_season > @season)
+}
+
+// Whether this seed's tree would be vacant next season, if it grew and no later seed did. It may
+// itself save a home, which is then too close to it.
+pub fn Forest.would_be_vacant(self, seed: Seed) -> Bool {
+  tree = @seedling(seed, @last_id + 1, 0)
+  trees = @lasting_trees() + [tree]
+  young.is_vacant(tree, trees, young.kept(@homes, trees))
 }
 
 // What happened between two seasons.
@@ -258,7 +274,7 @@ pub fn Forest.pass_years(edit self, seeds: [Seed], edit rng: Rng) -> Years {
   prove seedlings(fates).filter(tree => tree.last_season <= @season).size == 0
 
   fallen = @trees.filter(tree => tree.last_season <= @season)
-  @trees = @trees.filter(tree => tree.last_season > @season)
+  @trees = @lasting_trees()
   @fallen += fallen
   @season += 1
   weather(edit @canopy, @trees, fallen, edit rng)

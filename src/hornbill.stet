@@ -120,6 +120,10 @@ pub fn Hornbill.swallow(edit self) -> Fruit? {
 
 pub fn Meal.due_on(self) -> Int { @eaten_on + gut_turns }
 
+pub fn Meal.seed_at(self, spot: Spot) -> Seed {
+  Seed { fruit: @fruit, eaten_on: @eaten_on, fell_on: @due_on(), spot }
+}
+
 // Ends the turn, and drops any seed that's due.
 pub fn Hornbill.end_turn(edit self) {
   claim @turn == old @turn + 1 and @spot == old @spot

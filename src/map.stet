@@ -84,7 +84,7 @@ fn ground(game: Game, spot: Spot) -> Run {
   Run { text, style: Style { color, background } }
 }
 
-// Marks the spots where the next seed to fall would grow.
+// Marks the spots where the next seed to fall would grow, with a star if its tree could be a home.
 fn draw_seedbeds(edit frame: Frame, game: Game) {
   meal = game.season.bird.gut.first() else return
   outlook = game.outlook()
@@ -92,7 +92,7 @@ fn draw_seedbeds(edit frame: Frame, game: Game) {
     if outlook.prospect(meal.fruit.species, spot) is :suitable {
       background = floor_color(outlook.canopy.light(spot))
       put(edit frame, spot, Run {
-        text: " + ",
+        text: if outlook.would_be_vacant(meal.seed_at(spot)) { " * " } else { " + " },
         style: Style { color: paint.ink, background, bold: true },
       })
     }
