@@ -76,7 +76,7 @@ fn press(edit app: App, key: Key) {
       app.page = if key is :enter {
         :forest
       } else {
-        :years(years, moved(scroll, key, years_page.last_scroll(years)))
+        :years(years, moved(scroll, key, years_page.last_scroll(app.game, years)))
       }
     }
   }

@@ -229,3 +229,43 @@ test "the almanac names a home's young, and gives its smaller crop" {
     and screen.contains("f●7 fig 10")
   expect not render(edit app, "j").contains("young")
 }
+
+test "between seasons he's told who settled, moved or left, and of a gift" {
+  (failing, far) = (grove(10, 5, -5, nutmeg_until: 9), grove(20, -5, 5) + grove(30, -5, -5))
+  var app =
+    App.new(staged_game(staged_forest(failing + far, [Home { young: 4, tree: failing[0] }]), 6))
+  finish_season(edit app.game, 2)
+  screen = render(edit app, "\r")
+  expect screen.contains("Young 4 moved to fig 20, 5S 5E.")
+  expect screen.contains("Young 7 settled in fig 30, 5S 5W.")
+  expect screen.contains("Young 8 found no home, and left for good.")
+  expect screen.contains("He dropped no seeds.") and not screen.contains("gift")
+
+  app = App.new(staged_game(staged_forest(failing)))
+  finish_season(edit app.game, 1)
+  expect render(edit app, "\r").contains("A parting gift: he begins the season with a nutmeg")
+}
+
+// Twenty young, numbered from 9001, who all lose their homes when the years pass.
+fn crowded_forest() -> App {
+  var trees = List<forest.Tree>(), homes = List<Home>()
+  for at in 0..20 {
+    (north, east) = (8 - at / 4 * 4, -8 + at % 4 * 5 + at / 4 % 2)
+    trees += grove(10 + 3 * at, north, east, nutmeg_until: 9)
+    homes.push(Home { young: 9001 + at, tree: trees[3 * at] })
+  }
+
+  App.new(staged_game(staged_forest(trees, homes), 9020))
+}
+
+test "much news of the young scrolls, and every seed can still be seen" {
+  var app = crowded_forest()
+  _ = render(edit app, "ll  ee")
+  finish_season(edit app.game, 3)
+  var seen = render(edit app, "\r")
+  expect seen.contains("↓ 11 more") and not seen.contains("withered")
+  for _ in 0..12 { seen += render(edit app, "j") }
+  for number in 9001..=9023 { expect seen.contains("Young {number} found no home") }
+  last = render(edit app, "")
+  expect last.count("withered") == 2 and last.contains("parting gift") and not last.contains("more")
+}

@@ -5,7 +5,7 @@ import ./grid { Spot, nest }
 import ./hornbill
 import ./season { Event }
 import ./species { Species }
-import ./young
+import ./young { Change }
 
 pub fn tree_name(tree: Tree) -> Text { "{tree.species.name} {tree.id}" }
 
@@ -36,6 +36,15 @@ pub fn season_result(game: Game) -> Text {
   }
 
   "She chips the seal away, and leads {chicks(brood)} into the light!"
+}
+
+pub fn change(change: Change) -> Text {
+  match change {
+    :settled(home) =>
+      "Young {home.young} settled in {tree_name(home.tree)}, {bearing(home.tree.spot)}."
+    :moved(home) => "Young {home.young} moved to {tree_name(home.tree)}, {bearing(home.tree.spot)}."
+    :left(number) => "Young {number} found no home, and left for good."
+  }
 }
 
 pub fn news(game: Game, event: Event) -> Text {

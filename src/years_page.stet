@@ -1,4 +1,4 @@
-// The pages between seasons: what became of each seed, and the end of a forest.
+// The pages between seasons: what became of the young and of each seed, and the end of a forest.
 import extra/tui { Frame }
 import ./forest { Fate, Years }
 import ./game { Game }
@@ -20,7 +20,20 @@ fn outcome(fate: Fate) -> Text {
   "choked by other trees"
 }
 
-pub fn last_scroll(years: Years) -> Size { max(years.fates.size - list_rows, 0) }
+// These lines come before the seeds, and scroll away with them.
+fn family_news(game: Game) -> List<Text> {
+  var lines = game.changes.map(change => words.change(change))
+  if game.season.bird.throat.first() is some(gift) {
+    lines.push("A parting gift: he begins the season with a {gift.species.name} in his throat.")
+  }
+
+  if not lines.is_empty() { lines.push("") }
+  lines
+}
+
+pub fn last_scroll(game: Game, years: Years) -> Size {
+  max(family_news(game).size + years.fates.size - list_rows, 0)
+}
 
 pub fn draw(edit frame: Frame, game: Game, years: Years, scroll: Size) {
   frame.put(2, 1, "Eight years pass. Gaps close, and storms open others.", paint.strong)
@@ -30,9 +43,13 @@ pub fn draw(edit frame: Frame, game: Game, years: Years, scroll: Size) {
     "  seed of     fell on   where   light  crowding"
   }
 
-  frame.put(2, 3, heading, paint.faint)
-  for at, fate in years.fates[scroll..].first_items(list_rows) {
-    (seed, row) = (fate.seed, 4 + at)
+  news = family_news(game)
+  news_passed = min(scroll, news.size)
+  news_shown = news[news_passed..].first_items(list_rows)
+  for at, line in news_shown { frame.put(2, 3 + at, line, paint.plain) }
+  frame.put(2, 3 + news_shown.size, heading, paint.faint)
+  for at, fate in years.fates[scroll - news_passed..].first_items(list_rows - news_shown.size) {
+    (seed, row) = (fate.seed, 4 + news_shown.size + at)
     style = if fate.tree is none { paint.plain } else { paint.good }
     frame.put(
       2,
@@ -48,9 +65,8 @@ pub fn draw(edit frame: Frame, game: Game, years: Years, scroll: Size) {
     frame.put(51, row, outcome(fate), style)
   }
 
-  if scroll < last_scroll(years) {
-    frame.put(4, 4 + list_rows, "↓ {last_scroll(years) - scroll} more", paint.faint)
-  }
+  hidden = last_scroll(game, years) - scroll
+  if hidden > 0 { frame.put(4, 4 + list_rows, "↓ {hidden} more", paint.faint) }
 
   grown = years.fates.count(fate => fate.tree is not none)
   frame.put(
