@@ -14,6 +14,7 @@ pub type Page =
   | help
   | years(Years, Size)  // with how far its list is scrolled
   | almanac(Size)       // with the position of the chosen tree
+  | young(Size)         // with how far its list is scrolled
 
 pub data App { game: Game, page: Page = :forest, news: List<News> = [], warning: Text = "" }
 

@@ -12,6 +12,7 @@ import ./rules
 import ./season { Action }
 import ./words
 import ./years_page
+import ./young_page
 
 const columns = 80
 const rows = 24
@@ -72,6 +73,13 @@ fn press(edit app: App, key: Key) {
         :almanac(moved(selected, key, app.game.forest.trees.size - 1))
       }
     }
+    :young(scroll) => {
+      app.page = if key is :char('y') | :escape | :enter {
+        :forest
+      } else {
+        :young(moved(scroll, key, young_page.last_scroll(app.game)))
+      }
+    }
     :years(years, scroll) => {
       app.page = if key is :enter {
         :forest
@@ -90,6 +98,8 @@ fn press_in_forest(edit app: App, key: Key) {
     app.page = :help
   } else if key is :char('t') {
     app.page = :almanac(0)
+  } else if key is :char('y') {
+    app.page = :young(0)
   } else if app.game.season.is_over() {
     if key is :enter { app.pass_years() }
   } else if action_for(key, app.game.season.bird.spot == nest) is some(action) {
@@ -118,6 +128,7 @@ fn draw_centered(edit frame: Frame, app: App) {
     :forest => draw_season(edit screen, app)
     :help => help_page.draw(edit screen)
     :almanac(selected) => almanac.draw(edit screen, app.game, selected)
+    :young(scroll) => young_page.draw(edit screen, app.game, scroll)
     :years(years, scroll) => years_page.draw(edit screen, app.game, years, scroll)
   }
 
@@ -135,7 +146,7 @@ fn draw_season(edit frame: Frame, app: App) {
   if game.season.is_over() {
     frame.put(28, 0, "Season {game.forest.season} is over", paint.plain)
     frame.put(0, 18, " {words.season_result(game)} ", paint.chosen)
-    frame.put(0, 23, "enter let the years pass   t trees   q quit", paint.strong)
+    frame.put(0, 23, "enter let the years pass   t trees   y young   q quit", paint.strong)
   } else {
     frame.put(
       28,
@@ -147,7 +158,7 @@ fn draw_season(edit frame: Frame, app: App) {
     frame.put(
       0,
       23,
-      "arrows hop   space pick/feed   e eat   . wait   t trees   ? help   q quit",
+      "arrows hop  space pick/feed  e eat  . wait  t trees  y young  ? help  q quit",
       paint.faint,
     )
   }

@@ -57,7 +57,7 @@ type Margin = Int where -2 <= it <= 2
 data Stroke { spare_columns: Margin, spare_rows: Margin, key: u8 }
 
 test "as the window is resized, a key acts just when its page can be seen" (strokes: List<Stroke>) {
-  keys = "hjkl e.t?n\r".char_list()
+  keys = "hjkl e.ty?n\r".char_list()
   var app = App.new(Game.new(1)), seen_only = App.new(Game.new(1))
   var session = ui.Session.new((80, 24))
   for stroke in strokes.first_items(30) {
@@ -166,7 +166,7 @@ test "help gives the rules, and takes no time" {
 test "any keys can be held down on any page" (number: u64, presses: List<(u8, u8)>) {
   set_time_limit(120s)
   keys: List<Key> =
-    "hjkl e.t?né".char_list().map(char => Key.char(char)) + [:enter, :escape, :up, :down]
+    "hjkl e.ty?né".char_list().map(char => Key.char(char)) + [:enter, :escape, :up, :down]
   var app = App.new(Game.new(number))
   for (key, times) in presses.first_items(30) {
     for _ in 0..=times { press(edit app, keys[Int(key) % keys.size]) }
@@ -268,4 +268,46 @@ test "much news of the young scrolls, and every seed can still be seen" {
   for number in 9001..=9023 { expect seen.contains("Young {number} found no home") }
   last = render(edit app, "")
   expect last.count("withered") == 2 and last.contains("parting gift") and not last.contains("more")
+}
+
+test "y opens and closes the page of the young wherever t opens the trees, and takes no time" {
+  keys = each("", "..", sow_and_wait())
+  expect screen_after(keys + "y").contains("Homes: 0 of 4. Left for good: 0.")
+  expect screen_after(keys + "y.j e" + each("y", "\r")) == screen_after(keys)
+  expect screen_after(keys).contains("y young")
+}
+
+test "the page of the young lists them in order, with what the years last brought" {
+  (failing, lasting) = (grove(10, 5, -5, nutmeg_until: 9), grove(20, -5, 5))
+  trees = failing + lasting + grove(30, -5, -5, nutmeg_until: 10)
+  homes = [Home { young: 4, tree: failing[0] }, Home { young: 5, tree: lasting[0] }]
+  var app = App.new(staged_game(staged_forest(trees, homes), 6))
+  fledge(edit app.game, 1)
+  screen = render(edit app, "y")
+  expect screen.lines().map(line => line.trim()).filter(line => not line.is_empty())[1..] == [
+    "Homes: 2 of 4. Left for good: 5.",
+    "home          where     next season, if no more seeds fall",
+    "young 4       fig 30        5S 5W     no longer fit",
+    "young 5       fig 20        5S 5E     still fit",
+    "When the years last passed",
+    "Young 4 moved to fig 30, 5S 5W.",
+    "Young 7 found no home, and left for good.",
+    "arrows scroll   y back   q quit",
+  ]
+}
+
+test "a seed saves a home on the page of the young once it's on the ground" {
+  trees = grove(10, 1, 0, nutmeg_until: 9)
+  gaps = grid.all_spots().filter(spot => spot.x < nest.x - 1)
+  var app = App.new(staged_game(staged_forest(trees, [Home { young: 1, tree: trees[0] }], gaps), 1))
+  expect render(edit app, "kh ehhh{".".repeat(7)}y").contains("no longer fit")
+  expect render(edit app, "y.y").contains("still fit")
+}
+
+test "a long page of the young scrolls to its end" {
+  var app = crowded_forest()
+  expect render(edit app, "y").contains("↓ 4 more")
+  screen = render(edit app, "j".repeat(9))
+  expect screen.contains("young 9020") and not screen.contains("↓")
+  expect render(edit app, "k").contains("↓ 1 more")
 }
