@@ -123,3 +123,5 @@ pub fn staged_forest(
   fallen: List<Tree> = [old_tree(1, :fig, place(1, 0), 1)]
   Forest { canopy: Canopy.with_gaps(gaps), trees, fallen, season: 9, last_id: 100, homes }
 }
+
+pub fn plant(edit forest: Forest, trees: [Tree]) { forest.trees.extend(trees) }

@@ -16,6 +16,10 @@ pub type Game {
   pub readonly fledged_earlier: Size = 0,
   // Who settled, moved or left when the years last passed.
   pub readonly changes: List<Change> = [],
+  // The season after which four young first had homes at once.
+  pub readonly goal_season: Size? = none,
+  // This is saved so that a quit among the seeds' fates can't skip the celebration.
+  pub readonly has_celebrated: Bool = false,
 }
   // The years can't pass while a seed is still inside him.
   claim if @season.is_over() { @season.bird.gut.is_empty() }
@@ -45,6 +49,14 @@ pub fn Game.young_gone(self) -> Int { @fledged_earlier - @forest.homes.size }
 pub fn Game.is_untouched(self) -> Bool { @forest.season == 1 and @season.turn() == 0 }
 pub fn Game.is_lost(self) -> Bool { @forest.trees.is_empty() }
 
+pub fn Game.is_celebrating(self) -> Bool { @goal_season is not none and not @has_celebrated }
+
+pub fn Game.end_celebration(edit self) {
+  require @is_celebrating()
+
+  @has_celebrated = true
+}
+
 // The forest that the next seed to fall will be judged against.
 pub fn Game.outlook(self) -> Forest { @forest.with_seedlings(@season.bird.dropped) }
 
@@ -70,11 +82,12 @@ pub fn Game.pass_years(edit self) -> Years {
 
   claim rules.is_fair_new_season(old self, self, result.fates)
 
-  earlier = @fledged_earlier
+  (ended, earlier) = (@forest.season, @fledged_earlier)
   @fledged_earlier = @fledged()
   var rng = random.stream(@number, @forest.season)
   years = @forest.pass_years(@season.bird.dropped, edit rng)
   @changes = @forest.settle(earlier, @fledged_earlier)
+  if @goal_season is none and @forest.homes.size >= young.goal { @goal_season = ended }
   gift = young.parting_gift(@season.family.brood, @forest.trees)
   @season = Season.new(@forest, @season.learned, gift)
   years

@@ -18,6 +18,8 @@ pub fn finish_season(edit game: Game, brood: family.Brood) {
   season.wait_out(edit game.season, game.forest, brood)
 }
 
+pub fn add_trees(edit game: Game, trees: [forest.Tree]) { forest.plant(edit game.forest, trees) }
+
 // Ends the season with this many chicks, and lets the years pass.
 pub fn fledge(edit game: Game, brood: family.Brood) {
   finish_season(edit game, brood)

@@ -225,3 +225,19 @@ pub spec fn is_fair_new_season(earlier: Game, later: Game, fates: [Fate]) -> Boo
     and now.picked == now.throat.size
     and gift_is_fair(earlier.season.family.brood, later.forest.trees, now.throat)
 }
+
+spec fn keeps_the_young(earlier: Game, later: Game) -> Bool {
+  later.fledged_earlier == earlier.fledged_earlier
+    and later.changes == earlier.changes
+    and later.goal_season == earlier.goal_season
+}
+
+pub spec fn only_ends_celebration(earlier: Game, later: Game) -> Bool {
+  earlier.goal_season is not none
+    and not earlier.has_celebrated
+    and later.has_celebrated
+    and later.number == earlier.number
+    and identical(later.forest, earlier.forest)
+    and identical(later.season, earlier.season)
+    and keeps_the_young(earlier, later)
+}

@@ -88,6 +88,7 @@ test "an older save resumes with no homes, and its chicks have left" {
 test "a gift is still just one fruit after a restart" {
   var game = staged_game(staged_forest([old_tree(2, :fig, place(0, 1))]))
   fledge(edit game, 1)
-  restored = decode(encode(game)) else panic("it can't be read back")
-  expect restored == game and restored.season.bird.throat.size == 1
+  expect reloaded(game) == game and reloaded(game).season.bird.throat.size == 1
 }
+
+pub fn reloaded(game: Game) -> Game { decode(encode(game)) else panic("it can't be read back") }

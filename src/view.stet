@@ -3,6 +3,7 @@ import extra/term_ui as ui
 import extra/tui { Frame, Key }
 import ./almanac
 import ./app { App, News }
+import ./goal_page
 import ./grid { nest }
 import ./help_page
 import ./map
@@ -48,8 +49,8 @@ table action_for(key: Key, is_at_nest: Bool) -> Action? {
   _                    | _     => none
 }
 
-// A key makes one move, or lets the years pass, or leaves the game alone. Only a forest with no
-// trees left can be replaced.
+// A key makes one move, lets the years pass, ends the celebration or leaves the game alone. Only a
+// forest with no trees left can be replaced.
 spec fn is_fair_press(was: App, now: App, key: Key) -> Bool {
   identical(now.game, was.game)
     or (action_for(key, was.game.season.bird.spot == nest) is some(action)
@@ -57,6 +58,7 @@ spec fn is_fair_press(was: App, now: App, key: Key) -> Bool {
     or (key is :enter
       and now.page is :years(years, _)
       and rules.is_fair_new_season(was.game, now.game, years.fates))
+    or (key is :enter and rules.only_ends_celebration(was.game, now.game))
     or (key is :char('n') and was.game.forest.trees.size == 0)
 }
 
@@ -94,6 +96,8 @@ fn press(edit app: App, key: Key) {
 fn press_in_forest(edit app: App, key: Key) {
   if app.game.is_lost() {
     if key is :char('n') { app = App.new(app.game.in_next_forest()) }
+  } else if app.game.is_celebrating() {
+    if key is :enter { app.game.end_celebration() }
   } else if key is :char('?') {
     app.page = :help
   } else if key is :char('t') {
@@ -125,6 +129,7 @@ fn draw_centered(edit frame: Frame, app: App) {
   var screen = Frame.new((columns, rows))
   match app.page {
     :forest if app.game.is_lost() => years_page.draw_ending(edit screen, app.game)
+    :forest if app.game.is_celebrating() => goal_page.draw(edit screen, app.game)
     :forest => draw_season(edit screen, app)
     :help => help_page.draw(edit screen)
     :almanac(selected) => almanac.draw(edit screen, app.game, selected)

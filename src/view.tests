@@ -1,7 +1,8 @@
 // A Session runs the view with no terminal.
 import ./forest { old_tree, place, staged_forest }
-import ./game { Game, finish_season, fledge, staged_game }
+import ./game { Game, add_trees, finish_season, fledge, staged_game }
 import ./player
+import ./save
 import ./young { Home, grove }
 
 fn render(edit app: App, keys: Str, size: (Int, Int) = (80, 24)) -> Text {
@@ -286,6 +287,7 @@ test "the page of the young lists them in order, with what the years last brough
   screen = render(edit app, "y")
   expect screen.lines().map(line => line.trim()).filter(line => not line.is_empty())[1..] == [
     "Homes: 2 of 4. Left for good: 5.",
+    "The goal is four young with homes at once.",
     "home          where     next season, if no more seeds fall",
     "young 4       fig 30        5S 5W     no longer fit",
     "young 5       fig 20        5S 5E     still fit",
@@ -310,4 +312,70 @@ test "a long page of the young scrolls to its end" {
   screen = render(edit app, "j".repeat(9))
   expect screen.contains("young 9020") and not screen.contains("↓")
   expect render(edit app, "k").contains("↓ 1 more")
+}
+
+// Season 9 has just ended with one chick, and three young have homes. Two of the four groves fail
+// after season 10.
+fn nearly_there() -> App {
+  trees = grove(10, 6, -6) + grove(20, 6, 6) + grove(30, -6, -6, 10) + grove(40, -6, 6, 10)
+  homes = List.filled_by(3, at => Home { young: at + 1, tree: trees[3 * at] })
+  var app = App.new(staged_game(staged_forest(trees, homes), 3))
+  finish_season(edit app.game, 1)
+  app
+}
+
+fn restart(edit app: App) { app = App.new(save.reloaded(app.game)) }
+
+const cheer = "FOUR YOUNG HAVE HOMES"
+const reached = "was reached in season 9."
+
+test "a fourth home is celebrated after the seeds' fates, and its season is kept for good" {
+  var app = nearly_there()
+  expect render(edit app, "\r").contains("Young 4 settled in fig 40")
+  expect render(edit app, "\r").contains(cheer) and render(edit app, "j .e").contains(cheer)
+  expect render(edit app, "\r").contains("Season 10, turn 0")
+  page = render(edit app, "y")
+  restart(edit app)
+  expect page.contains(reached) and render(edit app, "y") == page
+
+  idle_season = ".".repeat(80) + "\r\r"
+  var screen = render(edit app, "y{idle_season}y")
+  expect screen.contains("Homes: 2 of 4") and screen.contains(reached)
+  screen = render(edit app, "y" + idle_season.repeat(10))
+  expect screen.contains("hornbills move on") and screen.contains(reached)
+  screen = render(edit app, "ny")
+  expect screen.contains("Homes: 0 of 4. Left for good: 0.") and not screen.contains("reached")
+}
+
+test "reaching four again brings no second celebration" {
+  var app = nearly_there()
+  _ = render(edit app, "\r\r\r")
+  finish_season(edit app.game, 0)
+  expect render(edit app, "\r\r").contains("homes: 2 of 4")
+
+  add_trees(edit app.game, grove(50, 0, -6) + grove(60, 0, 6))
+  finish_season(edit app.game, 2)
+  screen = render(edit app, "\r\r")
+  expect screen.contains("Season 12, turn 0") and screen.contains("homes: 4 of 4")
+  expect render(edit app, "y").contains(reached)
+}
+
+test "a quit doesn't skip the celebration, or repeat it" {
+  var app = nearly_there()
+  _ = render(edit app, each("\r", "\r\r"))
+  restart(edit app)
+  expect render(edit app, "").contains(cheer)
+  _ = render(edit app, "\r")
+  restart(edit app)
+  expect render(edit app, "").contains("Season 10, turn 0")
+}
+
+test "three homes aren't the goal, but five at once are" {
+  (groves, is_reached) = each((3, false), (5, true))
+  trees = List.filled_by(groves, at => grove(10 + 3 * at, 8 - 4 * at, 5 * (at % 2))).join([])
+  homes = List.filled_by(2, at => Home { young: at + 1, tree: trees[3 * at] })
+  var app = App.new(staged_game(staged_forest(trees, homes), 2))
+  finish_season(edit app.game, 3)
+  expect render(edit app, "\r\r").contains(cheer) == is_reached
+  expect app.game.forest.homes.size == groves
 }

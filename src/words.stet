@@ -15,6 +15,11 @@ pub fn chicks(count: Int) -> Text { count.with_noun("chick", "chicks") }
 
 pub fn homes(game: Game) -> Text { "{game.forest.homes.size} of {young.goal}" }
 
+pub fn goal(game: Game) -> Text {
+  season = game.goal_season else return "The goal is four young with homes at once."
+  "The goal of four homes at once was reached in season {season}."
+}
+
 // Gives a spot in hops from the nest, as in "3N 2W".
 pub fn bearing(spot: Spot) -> Text {
   (east, south) = (spot.x - nest.x, spot.y - nest.y)

@@ -83,5 +83,6 @@ pub fn draw_ending(edit frame: Frame, game: Game) {
   seasons = (game.forest.season - 1).with_noun("season", "seasons")
   frame.put(8, 10, "In {seasons} here they raised {words.chicks(game.fledged())}.", paint.plain)
   frame.put(8, 11, "A forest lasts only if his seeds land in its gaps.", paint.plain)
+  if game.goal_season is not none { frame.put(8, 13, words.goal(game), paint.good) }
   frame.put(0, 23, "n begin again in a new forest   q quit", paint.faint)
 }

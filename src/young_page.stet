@@ -51,6 +51,7 @@ pub fn last_scroll(game: Game) -> Size { max(list(game).size - list_rows, 0) }
 pub fn draw(edit frame: Frame, game: Game, scroll: Size) {
   frame.put(0, 0, "The young of forest {game.number}", paint.strong)
   frame.put(2, 2, "Homes: {words.homes(game)}. Left for good: {game.young_gone()}.", paint.plain)
+  frame.put(2, 3, words.goal(game), if game.goal_season is none { paint.plain } else { paint.good })
   for at, line in list(game)[scroll..].first_items(list_rows) { frame.put_row(2, 5 + at, [line]) }
   hidden = last_scroll(game) - scroll
   if hidden > 0 { frame.put(4, 5 + list_rows, "↓ {hidden} more", paint.faint) }
