@@ -11,7 +11,7 @@ pub data News { text: Text, times: Size = 1, is_urgent: Bool = false }
 
 pub type Page =
   | forest
-  | help
+  | help(Size)          // with which of its pages is open
   | years(Years, Size)  // with how far its list is scrolled
   | almanac(Size)       // with the position of the chosen tree
   | young(Size)         // with how far its list is scrolled

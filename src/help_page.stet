@@ -1,10 +1,13 @@
-// The page that opens a new game, and says how to play.
+// The two pages that open a new game, and say how to play.
 import extra/tui { Frame, Run, Style }
 import ./hornbill
 import ./map
 import ./paint
 import ./season
 import ./species { Species }
+import ./young
+
+pub const last_page = 1
 
 const perched_bird = [
   `    __.--.        `,
@@ -37,6 +40,50 @@ const story: List<Text> = [
   "you are. Old trees die, so be over a bright gap.",
 ]
 
+// Each has a heading and its lines.
+const rules_of_the_young: List<(Text, List<Text>)> = [
+  ("GOAL", ["Have four young with homes at once. Press y to see how they fare."]),
+  (
+    "FIT",
+    [
+      "A tree is fit if it was sown, and trees of both other kinds, sown",
+      "or not, stand within {young.reach} hops of it.",
+    ],
+  ),
+  (
+    "HOMES",
+    [
+      "When the years pass, a young keeps its home if that's still fit.",
+      "The rest, and the new fledglings, choose in order of number. Each",
+      "takes a fit tree at least {young.spacing} hops from every home: the one with the",
+      "most seasons left, then the lowest number. One that finds none",
+      "leaves for good.",
+    ],
+  ),
+  (
+    "FRUIT",
+    [
+      "A young eats {young.share} fruits of each of its tree's crops, and you may pick",
+      "the rest. Monkeys never eat in a home.",
+    ],
+  ),
+  (
+    "GIFT",
+    [
+      "If a chick fledges and a kind of tree has died out, you begin with",
+      "one of its fruits (the poorer, if two are gone). Eat it to sow it.",
+    ],
+  ),
+  (
+    "MARKS",
+    [
+      "A home has a small letter, as in f●7. A * is a + where the tree",
+      "would be fit next season, and {young.spacing} hops or more from every home that",
+      "would be kept, if no later seed fell.",
+    ],
+  ),
+]
+
 fn draw_species(edit frame: Frame, top: Int) {
   frame.put(2, top, "          food  ripens every   its seedling needs", paint.faint)
   for row, species in Species.all {
@@ -63,36 +110,63 @@ fn draw_legend(edit frame: Frame, top: Int) {
       Run { text: " . ", style: Style { color: paint.ink, background: map.floor_color(5) } },
       "a gap: the paler, the brighter",
     ),
+    (Run { text: " f ", style: paint.unripe(:fig) }, "a seed that you dropped"),
     (Run { text: "F ?", style: paint.unripe(:fig) }, "unknown: perch in it, or see it ripe"),
     (Run { text: "F12", style: paint.unripe(:fig) }, "ripens in 12 turns"),
     (Run { text: "F●7", style: paint.ripe(:fig) }, "7 ripe fruits (? if out of sight)"),
-    (Run { text: " f ", style: paint.unripe(:fig) }, "a seed that you dropped"),
+    (map.as_home(Run { text: "F●7", style: paint.ripe(:fig) }), "a small letter: a young's home"),
     (
       Run { text: " + ", style: Style { color: paint.ink, background: map.floor_color(7) } },
       "your next seed would grow here",
     ),
+    (
+      Run { text: " * ", style: Style { color: paint.ink, background: map.floor_color(7) } },
+      "and its tree could be a home",
+    ),
   ]
 
   for at, (mark, meaning) in entries {
-    (column, row) = (2 + at / 5 * 36, top + at % 5)
+    (column, row) = (2 + at / 6 * 36, top + at % 6)
     frame.put(column, row, mark.text, mark.style)
     frame.put(column + 4, row, meaning, paint.plain)
   }
 }
 
-pub fn draw(edit frame: Frame) {
+fn draw_basics(edit frame: Frame) {
   for row, line in perched_bird { frame.put(1, row, line, Style { color: :yellow }) }
   for row, line in sealed_trunk { frame.put(19, row, line, Style { color: :numbered(130) }) }
   frame.put(31, 0, "FIGS THROUGH THE SLIT", paint.strong)
+  frame.put(31, 1, "The goal: four young with homes at once.", paint.good)
   for row, line in story { frame.put(31, 2 + row, line, paint.plain) }
   draw_species(edit frame, 9)
   draw_legend(edit frame, 14)
   frame.put(
     2,
-    20,
+    21,
     "arrows or hjkl: hop   space: pick, or feed at the nest   e: eat   .: wait",
     paint.strong,
   )
-  frame.put(2, 21, "Each of those takes a turn, and nothing moves until you do.", paint.plain)
-  frame.put(0, 23, "enter play   q quit (the game saves itself)", paint.faint)
+  frame.put(2, 22, "Each of those takes a turn, and nothing moves until you do.", paint.plain)
+  frame.put(
+    0,
+    23,
+    "enter play   ↓ the young and their homes   q quit (the game saves itself)",
+    paint.faint,
+  )
+}
+
+fn draw_young(edit frame: Frame) {
+  frame.put(2, 0, "THE YOUNG AND THEIR HOMES", paint.strong)
+  var top = 2
+  for (heading, lines) in rules_of_the_young {
+    frame.put(2, top, heading, paint.strong)
+    for row, line in lines { frame.put(10, top + row, line, paint.plain) }
+    top += lines.size + 1
+  }
+
+  frame.put(0, 23, "enter play   ↑ how to play   q quit", paint.faint)
+}
+
+pub fn draw(edit frame: Frame, page: Size) {
+  if page == 0 { draw_basics(edit frame) } else { draw_young(edit frame) }
 }

@@ -69,7 +69,7 @@ test "a chosen forest comes back, even if no move was made in it" {
 fn play(choices: [u8]) -> (Text, Game) {
   keys = "hjkl e.ty?\r".char_list()
   typed = choices.first_items(20).map(choice => "{keys[Int(choice) % keys.size]}").join("")
-  var app = App { game: Game.new(1), page: :help }, session = ui.Session.new((80, 24))
+  var app = App { game: Game.new(1), page: :help(0) }, session = ui.Session.new((80, 24))
   session.send_keys(typed)
   _ = session.render((edit provider) => with ui.View = edit provider { view.show(edit app) })
   (typed, app.game)

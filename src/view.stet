@@ -67,7 +67,13 @@ fn press(edit app: App, key: Key) {
 
   match app.page {
     :forest => press_in_forest(edit app, key)
-    :help => if key is :char('?') | :escape | :enter { app.page = :forest }
+    :help(page) => {
+      app.page = if key is :char('?') | :escape | :enter {
+        :forest
+      } else {
+        :help(moved(page, key, help_page.last_page))
+      }
+    }
     :almanac(selected) => {
       app.page = if key is :char('t') | :escape | :enter {
         :forest
@@ -99,7 +105,7 @@ fn press_in_forest(edit app: App, key: Key) {
   } else if app.game.is_celebrating() {
     if key is :enter { app.game.end_celebration() }
   } else if key is :char('?') {
-    app.page = :help
+    app.page = :help(0)
   } else if key is :char('t') {
     app.page = :almanac(0)
   } else if key is :char('y') {
@@ -131,7 +137,7 @@ fn draw_centered(edit frame: Frame, app: App) {
     :forest if app.game.is_lost() => years_page.draw_ending(edit screen, app.game)
     :forest if app.game.is_celebrating() => goal_page.draw(edit screen, app.game)
     :forest => draw_season(edit screen, app)
-    :help => help_page.draw(edit screen)
+    :help(page) => help_page.draw(edit screen, page)
     :almanac(selected) => almanac.draw(edit screen, app.game, selected)
     :young(scroll) => young_page.draw(edit screen, app.game, scroll)
     :years(years, scroll) => years_page.draw(edit screen, app.game, years, scroll)
