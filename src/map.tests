@@ -64,6 +64,24 @@ test "a + or a * marks just the gaps where the next seed to fall would grow" {
   expect mixed_meals > 0
 }
 
+test "the marks stay true in a forest with homes" {
+  set_time_limit(120s)
+  var game = Game.new(2), stars_among_homes = 0
+  for _ in 0..8 {
+    while not game.season.is_over() {
+      action = player.choose(game, :homemaker)
+      _ = game.act(action)
+      if action is not :eat { continue }
+      expect has_true_marks(game)
+      if game.forest.homes.size >= 2 { stars_among_homes += marked_spots(game, '*').size }
+    }
+
+    _ = game.pass_years()
+  }
+
+  expect stars_among_homes > 0
+}
+
 const seedbed = place(0, 5)
 
 // A forest that's open to the east of the nest. A fig and a nutmeg are ripe beside the nest.

@@ -1,10 +1,12 @@
 // A simple player, for tests that need a game played well. It knows every tree's timing.
 import ./game { Game }
 import ./grid { Spot, nest }
+import ./hornbill { Meal }
 import ./season { Action }
 
 // A `forager` lets seeds fall where they may. A `gardener` goes out of his way to place them.
-pub type Habit = forager | gardener
+// A `homemaker` also eats whatever he can sow where its tree could be a home.
+pub type Habit = forager | gardener | homemaker
 
 pub fn head_for(from: Spot, to: Spot) -> Action {
   direction = grid.Direction.all.first_where(way => {
@@ -29,6 +31,37 @@ fn planting_spot(game: Game) -> Spot? {
   if turns <= 3 { spot } else { none }
 }
 
+// Returns the nearest spot that would show a * for this meal's seed, if he can get there in time.
+fn starred_spot(game: Game, meal: Meal) -> Spot? {
+  (bird, outlook) = (game.season.bird, game.outlook())
+  reach = min(meal.due_on() - bird.turn, 8)
+  outlook.canopy.gaps.keys()
+    .filter(spot => {
+      spot.hops_to(bird.spot) <= reach
+        and outlook.prospect(meal.fruit.species, spot) is :suitable
+        and outlook.would_be_vacant(meal.seed_at(spot))
+        and bird.dropped.all(seed => seed.spot.hops_to(spot) >= 3)
+    })
+    .min_by(spot => spot.hops_to(bird.spot))
+}
+
+fn make_home(game: Game) -> Action? {
+  bird = game.season.bird
+  if bird.gut.first() is some(meal) {
+    spot = try starred_spot(game, meal)
+    is_time = meal.due_on() - bird.turn <= spot.hops_to(bird.spot) + 1
+    return if is_time { head_for(bird.spot, spot) } else { none }
+  }
+
+  fruit = try bird.throat.last()
+  is_rare = game.outlook().lasting_trees().count(tree => tree.species == fruit.species) < 3
+  if is_rare or starred_spot(game, Meal { fruit, eaten_on: bird.turn }) is not none {
+    :eat
+  } else {
+    none
+  }
+}
+
 // Returns the tree that promises the most food for the time that it takes.
 fn best_tree(game: Game) -> Spot? {
   (bird, turn) = (game.season.bird, game.season.turn())
@@ -49,7 +82,11 @@ fn best_tree(game: Game) -> Spot? {
 
 pub fn choose(game: Game, habit: Habit) -> Action {
   (bird, family) = (game.season.bird, game.season.family)
-  if habit is :gardener and planting_spot(game) is some(spot) { return head_for(bird.spot, spot) }
+  if habit is :homemaker and make_home(game) is some(action) { return action }
+  if habit is not :forager and planting_spot(game) is some(spot) {
+    return head_for(bird.spot, spot)
+  }
+
   if bird.throat.last() is some(fruit) {
     if bird.energy < 25 { return :eat }
     if bird.spot == nest and family.has_room_for(fruit.species.food) { return :pass }

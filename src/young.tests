@@ -145,11 +145,10 @@ test "a gift is fruit 1, comes out after his picks, and is lost if he keeps it" 
 
 test "through a long game, every chick has one home or has left for good" {
   set_time_limit(120s)
-
-  // The gardener doesn't aim for homes, but makes a few by luck in these forests.
-  var game = Game.new(each(0, 5, 10)), gone = Set<Size>(), settled = 0
+  habit: player.Habit = each(:gardener, :homemaker)
+  var game = Game.new(each(0, 2, 5, 10)), gone = Set<Size>(), settled = 0
   for _ in 0..25 {
-    player.play_season(edit game, :gardener)
+    player.play_season(edit game, habit)
     _ = game.pass_years()
     for change in game.changes {
       if change is :left(young) { expect gone.add(young) } else { settled += 1 }
@@ -168,4 +167,22 @@ test "through a long game, every chick has one home or has left for good" {
   }
 
   expect settled > 0
+}
+
+test "a player who sows on the stars can reach the goal" {
+  set_time_limit(120s)
+  var winners = 0
+  for number in 0..10 {
+    var game = Game.new(u64(number)), first: Size? = none
+    for season in 1..=15 {
+      player.play_season(edit game, :homemaker)
+      _ = game.pass_years()
+      if first is none and game.forest.homes.size >= 4 { first = season }
+      expect game.goal_season == first
+    }
+
+    if first is not none { winners += 1 }
+  }
+
+  expect winners >= 2
 }

@@ -5,6 +5,7 @@ import os
 import pty
 import re
 import select
+import shutil
 import signal
 import struct
 import subprocess
@@ -21,12 +22,12 @@ def take_terminal():
     os.dup2(0, 2)
 
 
-def play(steps, closes_window=False, suspends=False):
+def play(steps, closes_window=False, suspends=False, forest="1"):
     """Types each step's keys, waits for its text to be drawn, and then quits, hangs up or suspends."""
     terminal, child_end = pty.openpty()
     fcntl.ioctl(terminal, termios.TIOCSWINSZ, struct.pack("HHHH", 24, 80, 0, 0))
     game = subprocess.Popen(
-        (["/bin/sh", "-mc", JOB] if suspends else []) + [os.environ["PROGRAM"], "--forest", "1"],
+        (["/bin/sh", "-mc", JOB] if suspends else []) + [os.environ["PROGRAM"], "--forest", forest],
         stdin=child_end,
         stdout=child_end,
         start_new_session=suspends,
@@ -79,3 +80,9 @@ play([("", "Season 2, turn 0"), ("...", "Season 2, turn 3")], closes_window=True
 # Nor does a game that's suspended at once and never resumed.
 play([("", "Season 2, turn 3"), ("...", "Season 2, turn 6")], suspends=True)
 play([("", "Season 2, turn 6"), ((idle_season + "\r") * 5, "In 6 seasons here they raised 0 chicks")])
+
+# A save from before there were homes comes back on its turn, and its chicks have left.
+golden = os.path.join(os.path.dirname(__file__), "../src/golden/fourteen_chicks.save")
+shutil.copyfile(golden, ".local/share/figs/forest.save")
+play([("", "Season 6, turn 55"), ("y", "Homes: 0 of 4. Left for good: 14."), ("y.", "turn 56")], forest="2")
+play([("", "Season 6, turn 56"), ("y", "Left for good: 14.")], forest="2")
