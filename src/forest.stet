@@ -3,6 +3,7 @@ import bytes { Bytes }
 import random { Rng }
 import ./canopy { Canopy }
 import ./grid { Spot, nest }
+import ./home_rules
 import ./hornbill { Seed }
 import ./species { Species }
 import ./young { Change, Home }
@@ -111,6 +112,9 @@ pub fn Forest.young_at(self, spot: Spot) -> Size? {
 
 // The fruit that's left hanging when a tree ripens, once any young in it has eaten.
 pub fn Forest.crop_of(self, tree: Tree) -> Size {
+  claim result
+    == tree.species.crop - if @homes.any(home => home.tree.spot == tree.spot) { 2 } else { 0 }
+
   tree.species.crop - if @young_at(tree.spot) is none { 0 } else { young.share }
 }
 
@@ -283,6 +287,8 @@ pub fn Forest.pass_years(edit self, seeds: [Seed], edit rng: Rng) -> Years {
 
 // The young choose their homes once the years have passed.
 pub fn Forest.settle(edit self, earlier: Size, fledged: Size) -> List<Change> {
+  proved require earlier <= fledged and home_rules.are_apart(@homes, earlier)
+
   young.settle(edit @homes, @trees, earlier, fledged)
 }
 

@@ -2,6 +2,7 @@
 import bytes { Bytes }
 import random
 import ./forest { Forest, Prospect, Years }
+import ./home_rules
 import ./hornbill { Seed }
 import ./rules
 import ./season { Action, Event, Season }
@@ -23,6 +24,12 @@ pub type Game {
 }
   // The years can't pass while a seed is still inside him.
   claim if @season.is_over() { @season.bird.gut.is_empty() }
+
+  // Every home is fit and 5 hops from every other, and no young has two.
+  // allow(slow-guard): there are only 323 spots
+  claim home_rules.are_fit(@forest.homes, @forest.trees)
+  // allow(slow-guard): there are only 323 spots
+  claim home_rules.are_apart(@forest.homes, @fledged_earlier)
 
 pub Game is Bytes { is_saved = true }
 
@@ -53,6 +60,7 @@ pub fn Game.is_celebrating(self) -> Bool { @goal_season is not none and not @has
 
 pub fn Game.end_celebration(edit self) {
   require @is_celebrating()
+  claim rules.only_ends_celebration(old self, self)
 
   @has_celebrated = true
 }

@@ -20,6 +20,8 @@ data Route { first_step: Spot, goal: Spot }
 
 // Finds the nearest of `goals` that can be reached through the leaves.
 fn find_route(canopy: Canopy, from: Spot, goals: [Spot]) -> Route? {
+  claim if result is some(route) { goals.has(route.goal) }
+
   var seen = Set.of([from]), routes = Deque<Route>()
   routes.push_back(Route { first_step: from, goal: from })
   while routes.pop_front() is some(route) {
@@ -36,6 +38,9 @@ fn find_route(canopy: Canopy, from: Spot, goals: [Spot]) -> Route? {
 
 // Returns true if the troop eats a fruit where it is. `ripe` lists the trees that it may go for.
 pub fn Troop.take_turn(edit self, canopy: Canopy, ripe: [Spot], turn: Size) -> Bool {
+  claim if result { ripe.has(@spot) }
+  claim if @goal is some(goal) { ripe.has(goal) }
+
   @goal = none
   if @nap_left > 0 {
     @nap_left -= 1
@@ -65,8 +70,14 @@ pub fn forage(
   turn: Size,
 ) {
   claim every spot: Spot { (crops.get(spot) else 0) <= ((old crops).get(spot) else 0) }
+  claim every spot in homes { crops.get(spot) == (old crops).get(spot) }
+  claim every troop in troops {
+    if troop.goal is some(goal) { not homes.has(goal) }
+  }
 
   for at in 0..troops.size {
+    invariant every spot in homes { crops.get(spot) == (old crops).get(spot) }
+
     taken = (troops[..at] + troops[at + 1..]).filter_map(other => other.goal)
     ripe = crops
       .filter((spot, fruit) => fruit > 0 and not taken.has(spot) and not homes.has(spot))

@@ -5,6 +5,7 @@
 import ./forest { Fate, Forest, Tree, years_are_fair }
 import ./game { Game }
 import ./grid { Direction, Spot }
+import ./home_rules
 import ./hornbill { Fruit, Meal, meals }
 import ./season { Action, Season }
 import ./species { Species }
@@ -189,6 +190,8 @@ pub spec fn is_fair_move(earlier: Game, later: Game, action: Action) -> Bool {
   if not is_possible(was, forest, action) { return identical(later, earlier) }
   later.number == earlier.number
     and identical(later.forest, forest)
+    and keeps_the_young(earlier, later)
+    and later.has_celebrated == earlier.has_celebrated
     and throat_is_a_stack(was, now, forest, action)
     and fruit_goes_one_way(was, now, action)
     and crops_only_shrink(was, now, forest, action)
@@ -214,6 +217,24 @@ spec fn gift_is_fair(fledged: Int, trees: [Tree], throat: [Fruit]) -> Bool {
   throat == [Fruit { number: 1, species, tree: none }]
 }
 
+spec fn the_young_settle(earlier: Game, later: Game) -> Bool {
+  (was, now, trees) = (earlier.forest.homes, later.forest.homes, later.forest.trees)
+  (before, fledged) = (earlier.fledged_earlier, later.fledged_earlier)
+  fledged == before + earlier.season.family.brood
+    and home_rules.settling_is_fair(was, now, later.changes, trees, before, fledged)
+    and home_rules.all_are_accounted_for(was, now, later.changes, before, fledged)
+}
+
+// The goal is reached the first time that there are four homes, and its season never changes.
+spec fn the_goal_is_kept(earlier: Game, later: Game) -> Bool {
+  later.has_celebrated == earlier.has_celebrated
+    and if earlier.goal_season is none and later.forest.homes.size >= 4 {
+      later.goal_season == earlier.forest.season
+    } else {
+      later.goal_season == earlier.goal_season
+    }
+}
+
 // The years pass only once every meal's seed is on the ground, and the next season starts afresh.
 pub spec fn is_fair_new_season(earlier: Game, later: Game, fates: [Fate]) -> Bool {
   (was, now) = (earlier.season.bird, later.season.bird)
@@ -223,6 +244,8 @@ pub spec fn is_fair_new_season(earlier: Game, later: Game, fates: [Fate]) -> Boo
     and later.number == earlier.number
     and now.turn == 0
     and now.picked == now.throat.size
+    and the_young_settle(earlier, later)
+    and the_goal_is_kept(earlier, later)
     and gift_is_fair(earlier.season.family.brood, later.forest.trees, now.throat)
 }
 
