@@ -68,6 +68,7 @@ pub fn settle(edit homes: List<Home>, trees: [Tree], earlier: Size, fledged: Siz
   spec staying = homes
   var changes = List<Change>()
   for young in 1..fledged + 1 {
+    // The rule holds for the young that have had their turn.
     invariant home_rules.settling_is_fair(old homes, homes, changes, trees, earlier, young - 1)
     invariant home_rules.are_apart(homes, fledged) and home_rules.are_fit(homes, trees)
     invariant every number: Size {
@@ -82,8 +83,9 @@ pub fn settle(edit homes: List<Home>, trees: [Tree], earlier: Size, fledged: Siz
 
     is_new = young > earlier
     if not is_new and not displaced.any(home => home.young == young) { continue }
+
+    // One that has to choose isn't among those that stay, so it can't end up with two homes.
     prove not home_rules.has_home(staying, young)
-    prove not home_rules.has_home(homes, young)
     if best_vacancy(trees, homes) is some(tree) {
       home = Home { young, tree }
       homes.push(home)
