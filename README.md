@@ -2,6 +2,8 @@
 
 A turn-based terminal game. You are a hornbill whose mate is sealed inside a tree with her eggs. Learn when the scattered trees ripen, beat the monkeys to them, and pass the fruit through the slit. You have to eat too, and each meal's seed falls 12 turns later, wherever you are. Years pass between seasons: old trees die, and seeds that fell in bright, uncrowded gaps become the trees that feed your later broods.
 
+The goal is four young with homes at once. A fledgling settles in a sown tree that has both other kinds within 4 hops and no other home that close, and leaves for good if it finds none.
+
     stet release -o out/figs                    # builds it
     out/figs                                    # starts a game, or goes on with the saved one
     out/figs --folder second-game --forest 7    # another game, in a forest of your choice
@@ -15,23 +17,33 @@ It needs a terminal of at least 80 by 24. The game saves itself in `$XDG_DATA_HO
 | `e` | Eat the last fruit that you picked |
 | `.` | Wait a turn |
 | `t` | List the trees, and trace each one to its seed |
-| `?` | Show the rules and the map's symbols |
+| `y` | List the young and their homes |
+| `?` | Show the rules and the map's symbols, on two pages |
 | `q` | Quit |
 
-To begin, fill your throat at the ripe fig near the nest and stock the family up before the eggs hatch. While he has seeds inside him, `+` marks the spots where the next one to fall would grow.
+To begin, fill your throat at the ripe fig near the nest and stock the family up before the eggs hatch. While he has seeds inside him, `+` marks the spots where the next one to fall would grow, and `*` those where its tree could also be a home. A home has a small letter on the map, as in `f●7`.
+
+Older saves still load, but once this version has saved a game, an older one may refuse it.
 
 ## What's proved
-A key either leaves the game alone, or makes one move, or lets the years pass after a season has ended. The only other thing that it can do is replace a forest that has no trees left. Each move keeps these rules, which are written out in src/rules.stet:
+A key either leaves the game alone, or makes one move, or lets the years pass after a season has ended, or ends the celebration. The only other thing that it can do is replace a forest that has no trees left. Each move keeps these rules, which are written out in src/rules.stet:
 - A move is refused just when it can't be made, and then the game doesn't change. Otherwise it takes one turn, or two for a weak hop that the season has time for, not counting the roost at the season's end. Only a hop moves him, and by one spot.
-- Whether he eats or feeds the family, the fruit that comes up is the latest pick still in his throat.
-- Each fruit that he picks is from the tree that he's in, and for the rest of the season is in exactly one place: his throat, the family, his gut or the ground. A pick leaves its tree with less fruit, and no tree gains any, unless that tree ripens during the move.
+- Whether he eats or feeds the family, the fruit that comes up is the latest pick still in his throat. A gift counts as the first pick.
+- Each fruit that he picks is from the tree that he's in, and for the rest of the season it, like a gift, is in exactly one place: his throat, the family, his gut or the ground. A pick leaves its tree with less fruit, and no tree gains any, unless that tree ripens during the move.
 - The family's food rises only when he passes a fruit, by just its worth, and falls by just what they eat.
 - Each fruit that he swallows falls as one seed exactly 12 turns later, on the spot where he is then. If the season ends first, it falls where he roosts, before the years can pass.
 - A chick is lost just when 10 turns in a row have begun with no food, and never while there's food in the nest.
+- No move changes the homes, the news of the young or the goal.
 
 Between seasons:
 - Each dropped seed is judged once. It becomes one tree, on that spot and of that species, if the spot has the light and room that its species needs, and never otherwise.
 - The trees that then stand are just those new ones, and the old ones that have seasons left. No seed is carried into the next season.
+- A young keeps its home just if that tree is still fit. The rest and the new fledglings choose in order of number, each takes the best tree that's left to it, and one leaves only if there's none. These rules are written out in src/home_rules.stet.
+- Every home is fit and at least 5 hops from every other. Each young that had a home or has just fledged then has exactly one home or is recorded as leaving, and one that has left never gets a home again.
+- He begins a season with one gift just when a chick has fledged, some tree stands and some kind has none, and it's of the poorest such kind. Otherwise his throat is empty.
+- The goal's season is set the first time that four young have homes, and never changes in that forest.
+
+A home's crop is worked out as 2 fewer than its kind's, and the monkeys neither go for nor eat from a tree that they're told is a home. That the season uses that crop and tells them of every home is only tested.
 
 Saving:
 - The bytes that are written for a game read back as that game, and opening a folder that has a save gives that game, never a new one.
@@ -42,9 +54,9 @@ Saving:
 The proofs are about calls that finish, so they don't rule out a panic. After one in a key's handler, the terminal library puts the game back as it was before that key. They also take it on trust that this library passes on each key and keeps the game between keys, and that the disk keeps what it was given.
 
 ## What's checked as it runs
-When a save is read, it's refused if its checksum is wrong, or if it breaks a rule about the game's state, as when a fruit is in two places.
+When a save is read, it's refused if its checksum is wrong, or if it breaks a rule about the game's state, as when a fruit is in two places or a home isn't fit.
 
 ## What's only tested
-Which key makes which move, that only `q` works in a window that's too small, and all that's shown on the screen, including the `+` forecast and the count of chicks raised. His strength, what he learns, the monkeys, how gaps open and close, the first forest, the food and eggs that a season starts with, how long a tree lives, when fruit ripens and rots and how much there is, and tracing a tree's ancestors beyond its own seed.
+Which key makes which move, that only `q` works in a window that's too small, and all that's shown on the screen, including the `+` and `*` forecasts, whether a home would still be fit, the counts of chicks raised and young gone, and when the celebration appears. His strength, what he learns, the rest of what the monkeys do, how gaps open and close, the first forest and that it has no young or goal yet, the food and eggs that a season starts with, how long a tree lives, when fruit ripens and rots and how much there is, and tracing a tree's ancestors beyond its own seed.
 
-So is the rest of saving: that the game is read from the file that it was saved in, handed to the screen as it was, and saved within a second of each move and before Ctrl-Z, that a failure is reported, that a crash or a power cut leaves a whole save, that the checksum notices damage, that two copies can't share a folder, and that the first release's saves still load.
+So is the rest of saving: that the game is read from the file that it was saved in, handed to the screen as it was, and saved within a second of each move and before Ctrl-Z, that a failure is reported, that a crash or a power cut leaves a whole save, that the checksum notices damage, that two copies can't share a folder, and that older saves still load.
