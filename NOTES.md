@@ -1,7 +1,7 @@
 # Notes
 
 ## Open questions about the spec
-- It doesn't say what a quit does to a celebration that hasn't been seen. Here it waits until Enter is pressed on it, even after a restart, and is never shown again.
+- It doesn't say where a load's news goes if that needs more than the screen's four lines. Here it's all shown, and covers the foot of the map until he next tries a move.
 
 ## Rules that must always hold
 1. The last fruit that I picked is the first that comes out of his throat.
@@ -12,6 +12,8 @@
 6. My forest is never lost. The game comes back as I left it, and a save that can't be read is left alone.
 7. Once the years have passed, every chick that ever fledged either has exactly one home or has left for good. Every home is fit, and at least 5 hops from every other.
 8. A gift is counted once, and a tree grows from it only by a seed that he drops.
+9. `f` takes exactly one turn for each fruit that it moves, and no others. The roost at a season's end isn't one of its turns.
+10. `f` never makes him hop or eat, and never lets the years pass.
 
 ## Other rules
 - A season is 200 turns. The three eggs hatch on turn 40, and whichever chicks are alive at the end fledge.
@@ -23,6 +25,8 @@
 - With no strength he rests for a turn before each hop. A seed that's due on that turn falls where he rests, and if the season ends on it, he never makes the hop. He never dies.
 - The turn on which he eats is the first of its seed's 12.
 - An action that can't be done takes no turn.
+- `f` does what space would, again and again, until that can't be done. So he stops at a fruit that wouldn't fit in the nest, even if a smaller one lies under it, and doesn't wait for room. The season's end stops him, but no other news does. If he can't move even one fruit, it says what space would.
+- One line of news counts a load's fruits. Whatever else happened in those turns is told after it.
 - A tree ripens on the same turns in every season. A fig bears 9 fruits that hang for 25 turns, a laurel 8 for 30, and a nutmeg 5 for 40.
 - He sees fruit up to 4 hops away, and monkeys anywhere. Once he has learned a tree's timing, he never forgets it.
 - There's a troop of monkeys for every 4 trees. Each goes for the nearest ripe tree that it can reach, that isn't a home and that no other troop is after, at two hops to his three. It eats a fruit a turn, and naps for 14 turns after every 6. In a shared tree he picks first.
@@ -34,7 +38,7 @@
 - When the years pass, after trees have grown and fallen, a young keeps its home if that tree is still fit. Those that lost theirs, and the new fledglings, then choose in order of number. Each takes a fit tree that's at least 5 hops from every home: the one with the most seasons left, then the lowest number. One that finds none leaves for good.
 - A young eats 2 fruits of each of its tree's crops at once, including one that hangs on turn 0, and its seeds fall beyond the forest. Monkeys never eat in a home, but may pass through or sleep there. He picks there as anywhere.
 - If a chick has just fledged, and some kind has no tree after the years pass, he begins the season with a gift in his throat: one fruit of the missing kind that's worth least. It's fruit 1 of that season, and a tree that grows from it begins a new line. There's no gift if no tree stands.
-- The goal is four young with homes at once. The first time, a celebration follows the seeds' fates, and the season that had just ended is kept for good. Play goes on, and there can be more than four homes.
+- The goal is four young with homes at once. The first time, a celebration follows the seeds' fates, and the season that had just ended is kept for good. The celebration waits for Enter, even after a restart, and is never shown again. Play goes on, and there can be more than four homes.
 - `*` replaces `+` where that seed's tree would be fit next season, and at least 5 hops from every home that would be kept, if no later seed fell. A home that this very seed would save counts as kept.
 - The page of the young says whether each home would be fit next season, counting the seeds on the ground but not those inside him. A season's fledglings aren't on it until the years have passed.
 - A save from before there were homes has none, and the chicks of its earlier seasons count as having left.
