@@ -19,3 +19,5 @@ test "ten turns without food cost a chick, and a meal starts the count again" {
 }
 
 pub fn well_fed(brood: Brood) -> Family { Family { food: 100, brood } }
+
+pub fn with_food(food: Food) -> Family { Family { food } }

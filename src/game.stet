@@ -47,6 +47,18 @@ pub fn Game.act(edit self, action: Action) -> List<Event> {
   @season.act(@forest, action)
 }
 
+// Picks or passes one fruit after another, for as long as he can. It's refused just if the first
+// is.
+pub fn Game.move_load(edit self, action: Action) -> List<Event> {
+  require action is :pick | :pass
+
+  var events = @act(action)
+  loop {
+    more = @act(action) catch _ { return events }
+    events.append(more)
+  }
+}
+
 pub fn Game.fledged(self) -> Int {
   @fledged_earlier + if @season.is_over() { @season.family.brood } else { 0 }
 }

@@ -178,3 +178,22 @@ pub fn wait_out(edit season: Season, forest: Forest, brood: family.Brood) {
     if brood > 0 { _ = season.act(forest, :wait) }
   }
 }
+
+// He waits until `turn`, and is then on `spot` with these fruits, while three young have this food.
+pub fn stage(
+  edit season: Season,
+  forest: Forest,
+  turn: Size,
+  spot: Spot,
+  throat: [Species],
+  food: family.Food,
+) {
+  while season.turn() < turn {
+    season.family = family.well_fed(3)
+    _ = season.act(forest, :wait)
+  }
+
+  season.bird.spot = spot
+  for species in throat { season.bird.pick(species, 1) }
+  season.family = family.with_food(food)
+}
