@@ -2,7 +2,7 @@
 import ./forest { Years }
 import ./game { Game }
 import ./rules
-import ./season { Action }
+import ./season { Action, Event }
 import ./words
 
 pub const news_lines = 4
@@ -30,13 +30,25 @@ pub fn App.tell(edit self, text: Str, is_urgent: Bool = false) {
   }
 }
 
+fn App.report(edit self, events: [Event]) {
+  for event in events {
+    @tell(words.news(@game, event), is_urgent: event is :weakened | :food_ran_out | :chick_lost)
+  }
+}
+
 pub fn App.act(edit self, action: Action) {
   claim rules.is_fair_move(old @game, @game, action)
 
   events = @game.act(action) catch refusal { return @tell(refusal.message) }
-  for event in events {
-    @tell(words.news(@game, event), is_urgent: event is :weakened | :food_ran_out | :chick_lost)
-  }
+  @report(events)
+}
+
+// One line counts the load's fruits, and the rest of the news follows it.
+pub fn App.move_load(edit self, action: Action) {
+  events = @game.move_load(action) catch refusal { return @tell(refusal.message) }
+  others = events.filter(event => event is not :picked(_) | :passed(_))
+  @tell(words.load(action, events.size - others.size))
+  @report(others)
 }
 
 pub fn App.pass_years(edit self) {

@@ -67,7 +67,7 @@ test "a chosen forest comes back, even if no move was made in it" {
 
 // Returns what was typed, and the game that those keys leave on the screen in a new forest 1.
 fn play(choices: [u8]) -> (Text, Game) {
-  keys = "hjkl e.ty?\r".char_list()
+  keys = "hjkl fe.ty?\r".char_list()
   typed = choices.first_items(20).map(choice => "{keys[Int(choice) % keys.size]}").join("")
   var app = App { game: Game.new(1), page: :help(0) }, session = ui.Session.new((80, 24))
   session.send_keys(typed)

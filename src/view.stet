@@ -38,15 +38,15 @@ pub fn show(edit app: App) {
 }
 
 table action_for(key: Key, is_at_nest: Bool) -> Action? {
-  :up or :char('k')    | _     => :hop(:north)
-  :right or :char('l') | _     => :hop(:east)
-  :down or :char('j')  | _     => :hop(:south)
-  :left or :char('h')  | _     => :hop(:west)
-  :char(' ')           | true  => :pass
-  :char(' ')           | false => :pick
-  :char('e')           | _     => :eat
-  :char('.')           | _     => :wait
-  _                    | _     => none
+  :up or :char('k')        | _     => :hop(:north)
+  :right or :char('l')     | _     => :hop(:east)
+  :down or :char('j')      | _     => :hop(:south)
+  :left or :char('h')      | _     => :hop(:west)
+  :char(' ') or :char('f') | true  => :pass
+  :char(' ') or :char('f') | false => :pick
+  :char('e')               | _     => :eat
+  :char('.')               | _     => :wait
+  _                        | _     => none
 }
 
 // A key makes one move, lets the years pass, ends the celebration or leaves the game alone. Only a
@@ -113,7 +113,7 @@ fn press_in_forest(edit app: App, key: Key) {
   } else if app.game.season.is_over() {
     if key is :enter { app.pass_years() }
   } else if action_for(key, app.game.season.bird.spot == nest) is some(action) {
-    app.act(action)
+    if key is :char('f') { app.move_load(action) } else { app.act(action) }
   }
 }
 

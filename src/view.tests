@@ -1,8 +1,9 @@
 // A Session runs the view with no terminal.
 import ./forest { old_tree, place, staged_forest }
-import ./game { Game, add_trees, finish_season, fledge, staged_game }
+import ./game { Game, add_trees, finish_season, fledge, game_on_turn, staged_game }
 import ./player
 import ./save
+import ./species { Species }
 import ./young { Home, grove }
 
 fn render(edit app: App, keys: Str, size: (Int, Int) = (80, 24)) -> Text {
@@ -58,7 +59,7 @@ type Margin = Int where -2 <= it <= 2
 data Stroke { spare_columns: Margin, spare_rows: Margin, key: u8 }
 
 test "as the window is resized, a key acts just when its page can be seen" (strokes: List<Stroke>) {
-  keys = "hjkl e.ty?n\r".char_list()
+  keys = "hjkl fe.ty?n\r".char_list()
   var app = App.new(Game.new(1)), seen_only = App.new(Game.new(1))
   var session = ui.Session.new((80, 24))
   for stroke in strokes.first_items(30) {
@@ -177,7 +178,7 @@ test "help gives the goal and the marks, and the rules of the young on its secon
 test "any keys can be held down on any page" (number: u64, presses: List<(u8, u8)>) {
   set_time_limit(120s)
   keys: List<Key> =
-    "hjkl e.ty?né".char_list().map(char => Key.char(char)) + [:enter, :escape, :up, :down]
+    "hjkl fe.ty?né".char_list().map(char => Key.char(char)) + [:enter, :escape, :up, :down]
   var app = App.new(Game.new(number))
   for (key, times) in presses.first_items(30) {
     for _ in 0..=times { press(edit app, keys[Int(key) % keys.size]) }
@@ -342,7 +343,7 @@ const reached = "was reached in season 9."
 test "a fourth home is celebrated after the seeds' fates, and its season is kept for good" {
   var app = nearly_there()
   expect render(edit app, "\r").contains("Young 4 settled in fig 40")
-  expect render(edit app, "\r").contains(cheer) and render(edit app, "j .e").contains(cheer)
+  expect render(edit app, "\r").contains(cheer) and render(edit app, "j f.e").contains(cheer)
   expect render(edit app, "\r").contains("Season 10, turn 0")
   page = render(edit app, "y")
   restart(edit app)
@@ -388,4 +389,87 @@ test "three homes aren't the goal, but five at once are" {
   finish_season(edit app.game, 3)
   expect render(edit app, "\r\r").contains(cheer) == is_reached
   expect app.game.forest.homes.size == groves
+}
+
+// The lines of news on the screen after these keys.
+fn news_after(edit app: App, keys: Str) -> List<Text> {
+  lines = render(edit app, keys).lines()[19..23].map(line => "{line.trim()}")
+  lines.filter(line => not line.is_empty())
+}
+
+fn turn_and_food(app: App) -> (Int, Int) { (app.game.season.turn(), app.game.season.family.food) }
+
+fn throat(app: App) -> List<Species> { app.game.season.bird.throat.map(fruit => fruit.species) }
+
+test "f fills his throat in a tree, and empties it at the nest" {
+  var app = App.new(Game.new(7))
+  expect render(edit app, "lllj").contains("with 9 ripe")
+  expect news_after(edit app, "f").has("He tosses 8 fruits into his throat.")
+  expect turn_and_food(app) == (12, 68) and app.game.season.bird.energy == 48
+  expect throat(app) == List.filled(8, Species.fig) and render(edit app, "").contains("with 1 ripe")
+  expect news_after(edit app, "f").last() == "His throat is full." and app.game.season.turn() == 12
+
+  expect render(edit app, "khhh").contains("turn 16 of")
+  expect news_after(edit app, "f").has("He passes 8 fruits through the slit.")
+  expect turn_and_food(app) == (24, 128) and throat(app).is_empty()
+  restart(edit app)
+  expect turn_and_food(app) == (24, 128)
+}
+
+test "f strips a home of what its young has left" {
+  tree = forest.Tree { ..forest.sown_tree(10, :nutmeg, place(3, 0)), ripens_on: 60 }
+  trees = [tree, old_tree(11, :fig, place(3, 1)), old_tree(12, :laurel, place(3, -1))]
+  home = staged_forest(trees, [Home { young: 1, tree }])
+  var app = App.new(game_on_turn(60, tree.spot, [:fig, :fig], 100, home))
+  expect app.game.season.fruit_at(tree.spot) == 3
+  expect news_after(edit app, "f")[0] == "He tosses 3 fruits into his throat."
+  expect app.game.season.turn() == 63 and throat(app).size == 5
+  expect app.game.season.fruit_at(tree.spot) == 0
+}
+
+test "f doesn't wait for her to make room" {
+  var app = App.new(game_on_turn(100, nest, List.filled(4, Species.nutmeg), 150))
+  expect news_after(edit app, "f") == ["He passes 2 fruits through the slit."]
+  expect turn_and_food(app) == (102, 186) and throat(app) == [:nutmeg, :nutmeg]
+  expect news_after(edit app, "f").last() == "She won't take any more just now."
+  expect turn_and_food(app) == (102, 186)
+}
+
+test "hatching doesn't stop a load, and is told after it" {
+  var app = App.new(game_on_turn(38, nest, List.filled(4, Species.laurel), 100))
+  expect news_after(edit app, "f") == [
+    "He passes 4 fruits through the slit.",
+    "Peeping from the trunk! The eggs have hatched, and the chicks are hungry.",
+  ]
+  expect turn_and_food(app) == (42, 146)
+}
+
+test "the season's end stops a load, and f then does nothing" {
+  var app = App.new(game_on_turn(198, nest, List.filled(5, Species.fig), 50))
+  expect news_after(edit app, "f") == ["He passes 2 fruits through the slit."]
+  expect turn_and_food(app) == (200, 60) and throat(app).size == 3
+  expect render(edit app, "").contains("leads 3 chicks into the light!")
+  before = copy app
+  _ = render(edit app, "f")
+  expect app == before
+}
+
+test "a load of one is 1 fruit" {
+  expect screen_after("{to_fig}{" ".repeat(7)}f").contains("He tosses 1 fruit into his throat.")
+  expect screen_after("{to_fig} {to_nest}f").contains("He passes 1 fruit through the slit.")
+}
+
+test "with no fruit to move, f takes no turn and says what space would" {
+  (keys, refusal) = each(("l", "There's no ripe fruit here."), ("", "His throat is empty."))
+  screen = screen_after(keys + "f")
+  expect screen.contains(refusal) and screen.contains("turn {keys.size} of")
+  expect screen == screen_after(keys + " ")
+}
+
+test "f does nothing on the trees, the young, the help or the years" {
+  var app = App.new(Game.new(1))
+  _ = render(edit app, to_fig + each("t", "y", "?", "?j", ".".repeat(80) + "\r"))
+  before = copy app
+  _ = render(edit app, "f")
+  expect app == before
 }

@@ -3,7 +3,7 @@ import ./forest { Tree }
 import ./game { Game }
 import ./grid { Spot, nest }
 import ./hornbill
-import ./season { Event }
+import ./season { Action, Event }
 import ./species { Species }
 import ./young { Change }
 
@@ -49,6 +49,15 @@ pub fn change(change: Change) -> Text {
       "Young {home.young} settled in {tree_name(home.tree)}, {bearing(home.tree.spot)}."
     :moved(home) => "Young {home.young} moved to {tree_name(home.tree)}, {bearing(home.tree.spot)}."
     :left(number) => "Young {number} found no home, and left for good."
+  }
+}
+
+pub fn load(action: Action, count: Int) -> Text {
+  fruits = count.with_noun("fruit", "fruits")
+  if action is :pick {
+    "He tosses {fruits} into his throat."
+  } else {
+    "He passes {fruits} through the slit."
   }
 }
 

@@ -81,6 +81,11 @@ play([("", "Season 2, turn 0"), ("...", "Season 2, turn 3")], closes_window=True
 play([("", "Season 2, turn 3"), ("...", "Season 2, turn 6")], suspends=True)
 play([("", "Season 2, turn 6"), ((idle_season + "\r") * 5, "In 6 seasons here they raised 0 chicks")])
 
+# A whole load is picked, and another key feeds it. A restart comes back to the same turn and food.
+os.remove(".local/share/figs/forest.save")
+play([("", "Your mate is sealed"), ("\rllljf", "He tosses 8 fruits"), ("khhhf", "He passes 8 fruits")], forest="7")
+play([("", "Season 1, turn 24"), (".", "█░░░░░ 127")], forest="7")
+
 # A save from before there were homes comes back on its turn, and its chicks have left.
 golden = os.path.join(os.path.dirname(__file__), "../src/golden/fourteen_chicks.save")
 shutil.copyfile(golden, ".local/share/figs/forest.save")
