@@ -21,34 +21,44 @@ pub data App { game: Game, page: Page = :forest, news: List<News> = [], warning:
 pub fn App.new(take game: Game) -> App { App { game } }
 
 // Repeats are counted on one line, so that a held key doesn't push the rest out of sight.
-pub fn App.tell(edit self, text: Str, is_urgent: Bool = false) {
+fn App.add_news(edit self, text: Str, is_urgent: Bool = false) {
   if edit @news.last() is some(latest) and latest.text == text {
     latest.times += 1
   } else {
     @news.push(News { text, is_urgent })
-    if @news.size > news_lines { _ = @news.remove(0) }
   }
 }
 
-fn App.report(edit self, events: [Event]) {
+fn App.add_events(edit self, events: [Event]) {
   for event in events {
-    @tell(words.news(@game, event), is_urgent: event is :weakened | :food_ran_out | :chick_lost)
+    @add_news(words.news(@game, event), is_urgent: event is :weakened | :food_ran_out | :chick_lost)
   }
+}
+
+fn App.keep_latest_news(edit self, lines: Size) { @news = copy @news.last_items(lines) }
+
+fn App.tell(edit self, text: Str) {
+  @add_news(text)
+  @keep_latest_news(news_lines)
 }
 
 pub fn App.act(edit self, action: Action) {
   claim rules.is_fair_move(old @game, @game, action)
 
   events = @game.act(action) catch refusal { return @tell(refusal.message) }
-  @report(events)
+  @add_events(events)
+  @keep_latest_news(news_lines)
 }
 
-// One line counts the load's fruits, and the rest of the news follows it.
+// One line counts the load's fruits, and the rest of its news follows. The player saw none of those
+// turns, so all their lines are kept, even if there are more than usual.
 pub fn App.move_load(edit self, action: Action) {
   events = @game.move_load(action) catch refusal { return @tell(refusal.message) }
   others = events.filter(event => event is not :picked(_) | :passed(_))
-  @tell(words.load(action, events.size - others.size))
-  @report(others)
+  @add_news(words.load(action, events.size - others.size))
+  first_line = @news.size - 1
+  @add_events(others)
+  @keep_latest_news(max(news_lines, @news.size - first_line))
 }
 
 pub fn App.pass_years(edit self) {

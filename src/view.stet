@@ -2,7 +2,7 @@
 import extra/term_ui as ui
 import extra/tui { Frame, Key }
 import ./almanac
-import ./app { App, News }
+import ./app { App, News, news_lines }
 import ./goal_page
 import ./grid { nest }
 import ./help_page
@@ -153,10 +153,14 @@ fn draw_season(edit frame: Frame, app: App) {
   frame.put(panel.left, 0, "{words.chicks(game.fledged())} raised", paint.plain)
   map.draw(edit frame, game)
   panel.draw(edit frame, game)
-  draw_news(edit frame, app.news)
+
+  // News that needs more than its usual lines takes them from the foot of the map.
+  status_row = 22 - max(app.news.size, news_lines)
+  for row in status_row..23 { frame.put(0, row, " ".repeat(columns), paint.plain) }
+  draw_news(edit frame, status_row + 1, app.news)
   if game.season.is_over() {
     frame.put(28, 0, "Season {game.forest.season} is over", paint.plain)
-    frame.put(0, 18, " {words.season_result(game)} ", paint.chosen)
+    frame.put(0, status_row, " {words.season_result(game)} ", paint.chosen)
     frame.put(0, 23, "enter let the years pass   t trees   y young   q quit", paint.strong)
   } else {
     frame.put(
@@ -165,7 +169,7 @@ fn draw_season(edit frame: Frame, app: App) {
       "Season {game.forest.season}, turn {game.season.turn()} of {season.length}",
       paint.plain,
     )
-    frame.put(0, 18, words.perch(game), paint.strong)
+    frame.put(0, status_row, words.perch(game), paint.strong)
     frame.put(
       0,
       23,
@@ -175,7 +179,7 @@ fn draw_season(edit frame: Frame, app: App) {
   }
 }
 
-fn draw_news(edit frame: Frame, lines: [News]) {
+fn draw_news(edit frame: Frame, top: Int, lines: [News]) {
   for at, news in lines {
     style = if news.is_urgent {
       paint.alarm
@@ -187,7 +191,7 @@ fn draw_news(edit frame: Frame, lines: [News]) {
 
     frame.put(
       0,
-      19 + at,
+      top + at,
       if news.times > 1 { "{news.text} ({news.times})" } else { news.text },
       style,
     )

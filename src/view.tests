@@ -473,3 +473,34 @@ test "f does nothing on the trees, the young, the help or the years" {
   _ = render(edit app, "f")
   expect app == before
 }
+
+test "a load's news is all shown, and gives the map back at his next move" {
+  var app =
+    App.new(game_on_turn(26, nest, [:fig, :fig, :fig, :fig, :fig, :nutmeg, :laurel, :fig], 100))
+  screen = render(edit app, "eee{".".repeat(7)}f")
+  expect screen.lines()[17..23].map(line => line.trim()) == [
+    "At the slit. Space passes her the top fruit.",
+    "He passes 5 fruits through the slit.",
+    "A fig seed falls where it's too dark to grow.",
+    "A laurel seed falls where it's too dark to grow.",
+    "Peeping from the trunk! The eggs have hatched, and the chicks are hungry.",
+    "A nutmeg seed falls where it's too dark to grow.",
+  ]
+  expect screen.contains("q quit")
+
+  // A hop brings no news of its own, and the others are refused.
+  next = render(edit app, each("k", "f", " ")).lines()
+  var fresh = App.new(app.game)
+  expect next[..19] == render(edit fresh, "").lines()[..19] and app.news.size == 4
+}
+
+test "a load pushes out only as much older news as it has to" {
+  var app = App.new(Game.new(1))
+  expect news_after(edit app, "f{to_fig} ef") == [
+    "His throat is empty.",
+    "He tosses a fig into his throat.",
+    "He swallows a fig. Its seed falls 12 turns after the meal.",
+    "He tosses 8 fruits into his throat.",
+  ]
+  expect news_after(edit app, "f")[0] == "He tosses a fig into his throat."
+}
