@@ -14,6 +14,7 @@ It needs a terminal of at least 80 by 24. The game saves itself in `$XDG_DATA_HO
 |-|-|
 | arrows, or `h` `j` `k` `l` | Hop |
 | space | Pick a fruit, or at the nest, pass one in |
+| `f` | Pick a whole load, or at the nest, pass in as much as she can take. Each fruit takes a turn |
 | `e` | Eat the last fruit that you picked |
 | `.` | Wait a turn |
 | `t` | List the trees, and trace each one to its seed |

@@ -142,11 +142,12 @@ fn draw_basics(edit frame: Frame) {
   draw_legend(edit frame, 14)
   frame.put(
     2,
-    21,
+    20,
     "arrows or hjkl: hop   space: pick, or feed at the nest   e: eat   .: wait",
     paint.strong,
   )
-  frame.put(2, 22, "Each of those takes a turn, and nothing moves until you do.", paint.plain)
+  frame.put(2, 21, "Each of those takes a turn, and nothing moves until you do.", paint.plain)
+  frame.put(2, 22, "f: pick or feed a whole load, at one turn for each fruit", paint.strong)
   frame.put(
     0,
     23,

@@ -170,10 +170,11 @@ fn draw_season(edit frame: Frame, app: App) {
       paint.plain,
     )
     frame.put(0, status_row, words.perch(game), paint.strong)
+    verb = if game.season.bird.spot == nest { "feed" } else { "pick" }
     frame.put(
       0,
       23,
-      "arrows hop  space pick/feed  e eat  . wait  t trees  y young  ? help  q quit",
+      "arrows hop  space {verb}  f load  e eat  . wait  t trees  y young  ? help  q quit",
       paint.faint,
     )
   }

@@ -504,3 +504,12 @@ test "a load pushes out only as much older news as it has to" {
   ]
   expect news_after(edit app, "f")[0] == "He tosses a fig into his throat."
 }
+
+test "the line of keys and the help mention f, and lose no other key" {
+  (keys, verb) = each(("", "feed"), (to_fig, "pick"))
+  expect screen_after(keys).lines()[23].trim()
+    == "arrows hop  space {verb}  f load  e eat  . wait  t trees  y young  ? help  q quit"
+  help = screen_after("?")
+  expect help.contains("f: pick or feed a whole load, at one turn for each fruit")
+  expect help.contains("e: eat   .: wait") and help.contains("nothing moves until you do.")
+}
