@@ -53,6 +53,9 @@ pub fn App.act(edit self, action: Action) {
 // One line counts the load's fruits, and the rest of its news follows. The player saw none of those
 // turns, so all their lines are kept, even if there are more than usual.
 pub fn App.move_load(edit self, action: Action) {
+  require action is :pick | :pass
+  claim rules.is_fair_load(old @game, @game, action)
+
   events = @game.move_load(action) catch refusal { return @tell(refusal.message) }
   others = events.filter(event => event is not :picked(_) | :passed(_))
   @add_news(words.load(action, events.size - others.size))

@@ -42,6 +42,7 @@ pub fn Game.new(number: u64) -> Game {
 pub fn Game.in_next_forest(self) -> Game { Game.new(@number +% 1) }
 
 pub fn Game.act(edit self, action: Action) -> List<Event> {
+  claim succeeds == rules.is_possible(old @season, old @forest, action)
   claim rules.is_fair_move(old self, self, action)
 
   @season.act(@forest, action)
@@ -51,9 +52,21 @@ pub fn Game.act(edit self, action: Action) -> List<Event> {
 // is.
 pub fn Game.move_load(edit self, action: Action) -> List<Event> {
   require action is :pick | :pass
+  claim succeeds == rules.is_possible(old @season, old @forest, action)
+  claim rules.is_fair_load(old self, self, action)
 
   var events = @act(action)
   loop {
+    invariant rules.fruits_moved(old @season, @season, action) > 0
+    invariant rules.are_fair_moves(
+      old self,
+      self,
+      action,
+      rules.fruits_moved(old @season, @season, action),
+    )
+    invariant rules.takes_a_turn_a_fruit(old @season, @season, action)
+    invariant rules.only_fruit_moves(old self, self)
+
     more = @act(action) catch _ { return events }
     events.append(more)
   }

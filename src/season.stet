@@ -154,6 +154,7 @@ fn Season.end_turn(edit self, forest: Forest, edit events: List<Event>) {
     @bird.turn == old @bird.turn + 1
   }
 
+  claim @bird.turn == old @bird.turn + 1 or rules.seed_just_fell(self)
   claim @bird.dropped.starts_with(old @bird.dropped)
   claim every at in (old @bird.dropped).size..@bird.dropped.size {
     @bird.dropped[at].spot == @bird.spot
@@ -186,6 +187,9 @@ fn Season.end_turn(edit self, forest: Forest, edit events: List<Event>) {
       invariant meals(@bird.dropped, @bird.gut) == meals(old @bird.dropped, old @bird.gut)
       invariant every meal in @bird.gut { meal.eaten_on <= old @bird.turn }
       invariant old @bird.turn < @bird.turn <= old @bird.turn + hornbill.gut_turns
+      invariant @bird.turn == old @bird.turn + 1
+        or not @bird.gut.is_empty()
+        or rules.seed_just_fell(self)
       invariant every spot: Spot {
         @fruit_at(spot) <= (old self).fruit_at(spot)
           or rules.ripens_between(forest, spot, old @bird.turn, @bird.turn)

@@ -49,12 +49,16 @@ table action_for(key: Key, is_at_nest: Bool) -> Action? {
   _                        | _     => none
 }
 
-// A key makes one move, lets the years pass, ends the celebration or leaves the game alone. Only a
-// forest with no trees left can be replaced.
+// A key makes one move, moves a load, lets the years pass, ends the celebration or leaves the game
+// alone. Only a forest with no trees left can be replaced.
 spec fn is_fair_press(was: App, now: App, key: Key) -> Bool {
   identical(now.game, was.game)
     or (action_for(key, was.game.season.bird.spot == nest) is some(action)
-      and rules.is_fair_move(was.game, now.game, action))
+      and if key is :char('f') {
+        rules.is_fair_load(was.game, now.game, action)
+      } else {
+        rules.is_fair_move(was.game, now.game, action)
+      })
     or (key is :enter
       and now.page is :years(years, _)
       and rules.is_fair_new_season(was.game, now.game, years.fates))
