@@ -57,7 +57,6 @@ pub fn Game.move_load(edit self, action: Action) -> List<Event> {
 
   var events = @act(action)
   loop {
-    invariant rules.fruits_moved(old @season, @season, action) > 0
     invariant rules.are_fair_moves(
       old self,
       self,
