@@ -27,7 +27,7 @@ To begin, fill your throat at the ripe fig near the nest and stock the family up
 Older saves still load, but once this version has saved a game, an older one may refuse it.
 
 ## What's proved
-A key either leaves the game alone, or makes one move, or lets the years pass after a season has ended, or ends the celebration. The only other thing that it can do is replace a forest that has no trees left. Each move keeps these rules, which are written out in src/rules.stet:
+A key either leaves the game alone, or makes one move, or picks or passes a load, or lets the years pass after a season has ended, or ends the celebration. The only other thing that it can do is replace a forest that has no trees left. Each move keeps these rules, which are written out in src/rules.stet:
 - A move is refused just when it can't be made, and then the game doesn't change. Otherwise it takes one turn, or two for a weak hop that the season has time for, not counting the roost at the season's end. Only a hop moves him, and by one spot.
 - Whether he eats or feeds the family, the fruit that comes up is the latest pick still in his throat. A gift counts as the first pick.
 - Each fruit that he picks is from the tree that he's in, and for the rest of the season it, like a gift, is in exactly one place: his throat, the family, his gut or the ground. A pick leaves its tree with less fruit, and no tree gains any, unless that tree ripens during the move.
@@ -35,6 +35,11 @@ A key either leaves the game alone, or makes one move, or lets the years pass af
 - Each fruit that he swallows falls as one seed exactly 12 turns later, on the spot where he is then. If the season ends first, it falls where he roosts, before the years can pass.
 - A chick is lost just when 10 turns in a row have begun with no food, and never while there's food in the nest.
 - No move changes the homes, the news of the young or the goal.
+
+A load, which only `f` can move:
+- It's one pick, or one pass, for each of its fruits, and each keeps the rules above. It ends just when no more can be made, and if not even one can, the game doesn't change.
+- It takes exactly one turn for each fruit. The clock runs on further only if the season has ended, while he roosts until his last seed falls.
+- He doesn't hop or eat, and the years don't pass.
 
 Between seasons:
 - Each dropped seed is judged once. It becomes one tree, on that spot and of that species, if the spot has the light and room that its species needs, and never otherwise.
@@ -58,6 +63,6 @@ The proofs are about calls that finish, so they don't rule out a panic. After on
 When a save is read, it's refused if its checksum is wrong, or if it breaks a rule about the game's state, as when a fruit is in two places or a home isn't fit.
 
 ## What's only tested
-Which key makes which move, that only `q` works in a window that's too small, and all that's shown on the screen, including the `+` and `*` forecasts, whether a home would still be fit, the counts of chicks raised and young gone, and when the celebration appears. His strength, what he learns, the rest of what the monkeys do, how gaps open and close, the first forest and that it has no young or goal yet, the food and eggs that a season starts with, how long a tree lives, when fruit ripens and rots and how much there is, and tracing a tree's ancestors beyond its own seed.
+Which key makes which move, the pages on which `f` works, that only `q` works in a window that's too small, and all that's shown on the screen, including a load's news and its count of fruits, the `+` and `*` forecasts, whether a home would still be fit, the counts of chicks raised and young gone, and when the celebration appears. His strength, what he learns, the rest of what the monkeys do, how gaps open and close, the first forest and that it has no young or goal yet, the food and eggs that a season starts with, how long a tree lives, when fruit ripens and rots and how much there is, and tracing a tree's ancestors beyond its own seed.
 
 So is the rest of saving: that the game is read from the file that it was saved in, handed to the screen as it was, and saved within a second of each move and before Ctrl-Z, that a failure is reported, that a crash or a power cut leaves a whole save, that the checksum notices damage, that two copies can't share a folder, and that older saves still load.
