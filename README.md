@@ -27,35 +27,41 @@ To begin, fill your throat at the ripe fig near the nest and stock the family up
 Older saves still load, but once this version has saved a game, an older one may refuse it.
 
 ## What's proved
-A key either leaves the game alone, or makes one move, or picks or passes a load, or lets the years pass after a season has ended, or ends the celebration. The only other thing that it can do is replace a forest that has no trees left. Each move keeps these rules, which are written out in src/rules.stet:
-- A move is refused just when it can't be made, and then the game doesn't change. Otherwise it takes one turn, or two for a weak hop that the season has time for, not counting the roost at the season's end. Only a hop moves him, and by one spot.
-- Whether he eats or feeds the family, the fruit that comes up is the latest pick still in his throat. A gift counts as the first pick.
-- Each fruit that he picks is from the tree that he's in, and for the rest of the season it, like a gift, is in exactly one place: his throat, the family, his gut or the ground. A pick leaves its tree with less fruit, and no tree gains any, unless that tree ripens during the move.
+A key does at most one thing to the game. It makes one move, picks or passes a load, lets the years pass after a season has ended, ends the goal's celebration, or replaces a forest that has no trees left.
+
+A move is a hop, a pick, a pass through the slit, a meal or a wait. Each keeps these rules, which are written out in src/rules.stet:
+- A move is refused just when it can't be made, and then the game doesn't change. Only a hop moves him, and by one spot.
+- A move takes one turn. A hop with no strength takes two, and isn't made if the season ends on the first. Once the season has ended, the clock runs on only while he roosts until his last seed falls.
+- Whether he eats or feeds the family, the fruit that comes up is the latest pick still in his throat. A gift from the fledglings counts as the first pick.
+- Each fruit that he picks is from the tree that he's in. A pick leaves that tree with less fruit, and no tree gains any, except by ripening during the move.
+- For the rest of the season, each pick or gift is in exactly one place: his throat, the family, his gut or the ground.
 - The family's food rises only when he passes a fruit, by just its worth, and falls by just what they eat.
 - Each fruit that he swallows falls as one seed exactly 12 turns later, on the spot where he is then. If the season ends first, it falls where he roosts, before the years can pass.
-- A chick is lost just when 10 turns in a row have begun with no food, and never while there's food in the nest.
+- One chick is lost for every 10 turns in a row with nothing to eat, and never while there's food in the nest. A fruit that's passed on the tenth turn is in time.
 - No move changes the homes, the news of the young or the goal.
 
 A load, which only `f` can move:
 - It's one pick, or one pass, for each of its fruits, and each keeps the rules above. It ends just when no more can be made, and if not even one can, the game doesn't change.
-- It takes exactly one turn for each fruit. The clock runs on further only if the season has ended, while he roosts until his last seed falls.
+- It takes exactly one turn for each fruit. If it ends the season, he then roosts as after any move.
 - He doesn't hop or eat, and the years don't pass.
 
 Between seasons:
 - Each dropped seed is judged once. It becomes one tree, on that spot and of that species, if the spot has the light and room that its species needs, and never otherwise.
 - The trees that then stand are just those new ones, and the old ones that have seasons left. No seed is carried into the next season.
-- A young keeps its home just if that tree is still fit. The rest and the new fledglings choose in order of number, each takes the best tree that's left to it, and one leaves only if there's none. These rules are written out in src/home_rules.stet.
+- A young keeps its home just if that tree is still fit: it was sown, it stands, and both other kinds stand within 4 hops. The rest and the new fledglings choose in order of number, each takes the best tree that's left to it, and one leaves only if there's none. These rules are written out in src/home_rules.stet.
 - Every home is fit and at least 5 hops from every other. Each young that had a home or has just fledged then has exactly one home or is recorded as leaving, and one that has left never gets a home again.
-- He begins a season with one gift just when a chick has fledged, some tree stands and some kind has none, and it's of the poorest such kind. Otherwise his throat is empty.
+- He begins the next season with one gift if a chick has just fledged and some kinds of tree, but not all, have died out. It's a fruit of the missing kind that's worth least. Otherwise his throat is empty.
 - The goal's season is set the first time that four young have homes, and never changes in that forest.
 
-A home's crop is worked out as 2 fewer than its kind's, and the monkeys neither go for nor eat from a tree that they're told is a home. That the season uses that crop and tells them of every home is only tested.
+A home bears 2 fewer fruits than its kind, and monkeys neither go for it nor eat there. Each of those two rules is proved by itself. That a season applies them to every home is only tested.
 
 Saving:
 - The bytes that are written for a game read back as that game, and opening a folder that has a save gives that game, never a new one.
-- Nothing is saved unless the old save was read or found to be missing, so one that can't be read is left alone.
+- If the save can't be read when the game starts, it's left alone, and nothing is saved.
 - The folder is opened once, and all reading and saving goes through it, so a save can't land in another folder that has since taken its name.
-- Saving doesn't change the game. Neither a new game nor one whose save failed is taken for saved. When the screen closes, an unsaved game is saved, or else play ends in a failure.
+- Saving doesn't change the game. Neither a new game nor one whose save failed is taken for saved. When the screen closes, a game that has changed since its last save is saved, or else play ends in a failure.
+
+The save is read only at the start, so none of this covers a file that's replaced, damaged or deleted during play. The next move's save overwrites whatever is there, and a quit with no new move writes nothing.
 
 The proofs are about calls that finish, so they don't rule out a panic. After one in a key's handler, the terminal library puts the game back as it was before that key. They also take it on trust that this library passes on each key and keeps the game between keys, and that the disk keeps what it was given.
 
@@ -63,6 +69,6 @@ The proofs are about calls that finish, so they don't rule out a panic. After on
 When a save is read, it's refused if its checksum is wrong, or if it breaks a rule about the game's state, as when a fruit is in two places or a home isn't fit.
 
 ## What's only tested
-Which key makes which move, the pages on which `f` works, that only `q` works in a window that's too small, and all that's shown on the screen, including a load's news and its count of fruits, the `+` and `*` forecasts, whether a home would still be fit, the counts of chicks raised and young gone, and when the celebration appears. His strength, what he learns, the rest of what the monkeys do, how gaps open and close, the first forest and that it has no young or goal yet, the food and eggs that a season starts with, how long a tree lives, when fruit ripens and rots and how much there is, and tracing a tree's ancestors beyond its own seed.
+Which key does what and on which pages, that only `q` works in a window that's too small, and all that's shown on the screen, including a load's news and its count of fruits, the `+` and `*` forecasts, whether a home would still be fit, the counts of chicks raised and young gone, and when the celebration appears. His strength, what he learns, the rest of what the monkeys do, how gaps open and close, the first forest and that it has no young or goal yet, the food and eggs that a season starts with, how long a tree lives, when fruit ripens and rots and how much there is, and tracing a tree's ancestors beyond its own seed.
 
 So is the rest of saving: that the game is read from the file that it was saved in, handed to the screen as it was, and saved within a second of each move and before Ctrl-Z, that a failure is reported, that a crash or a power cut leaves a whole save, that the checksum notices damage, that two copies can't share a folder, and that older saves still load.
