@@ -1,7 +1,7 @@
 # Notes
 
 ## Open questions about the spec
-- It doesn't say where a load's news goes if that needs more than the screen's four lines. Here it's all shown, and covers the foot of the map until he next tries a move.
+None.
 
 ## Rules that must always hold
 1. The last fruit that I picked is the first that comes out of his throat.
@@ -26,7 +26,7 @@
 - The turn on which he eats is the first of its seed's 12.
 - An action that can't be done takes no turn.
 - `f` does what space would, again and again, until that can't be done. So he stops at a fruit that wouldn't fit in the nest, even if a smaller one lies under it, and doesn't wait for room. The season's end stops him, but no other news does. If he can't move even one fruit, it says what space would.
-- One line of news counts a load's fruits. Whatever else happened in those turns is told after it.
+- One line of news counts a load's fruits. Whatever else happened in those turns is told after it. If that needs more than four lines, it's all shown, and covers the foot of the map until he next tries a move, even one that's refused.
 - A tree ripens on the same turns in every season. A fig bears 9 fruits that hang for 25 turns, a laurel 8 for 30, and a nutmeg 5 for 40.
 - He sees fruit up to 4 hops away, and monkeys anywhere. Once he has learned a tree's timing, he never forgets it.
 - There's a troop of monkeys for every 4 trees. Each goes for the nearest ripe tree that it can reach, that isn't a home and that no other troop is after, at two hops to his three. It eats a fruit a turn, and naps for 14 turns after every 6. In a shared tree he picks first.
@@ -47,6 +47,6 @@
 - While the window is too small to show the game, only `q` works.
 - The game is saved within a second of its start and of each move, before Ctrl-Z suspends it, and on the way out, even partway through a season.
 - If it can't be saved, play goes on under a warning, and `q` gives up the unsaved moves with an error, without asking first.
-- A save that's copied into the folder during play is replaced at the open game's next save, so quit before restoring a backup.
-- A game stays with its folder, even if that's moved during play. The folder may be a link, but `forest.save` inside it may not.
-- A bad season costs only its chicks, and the game goes on for as long as one feeding tree stands. When the last has fallen, `n` replaces the game with a new forest. `--forest` never replaces a saved game, and is refused if that's in another forest.
+- A save that's copied into the folder during play is replaced by the next move's save, so quit before restoring a backup.
+- A game stays with its folder, even if that's moved during play. A folder that's deleted during play isn't made again. The folder may be a link, but `forest.save` inside it may not.
+- A bad season costs only its chicks, and the game goes on for as long as one feeding tree stands. When the last has fallen, `n` replaces the game with a new forest, asks nothing and keeps nothing. `--forest` never replaces a saved game, and is refused if that's in another forest.
