@@ -187,3 +187,51 @@ test "a game whose folder is moved away doesn't overwrite the game that takes it
   expect save.load(folder_at("home"))?.number == 2
   expect exit_code == 0 and save.load(folder_at("kept"))?.season.turn() == 2
 }
+
+const save_file = "home/forest.save"
+
+// These keys close the help in a new forest 7, and fill his throat at the nearest fig.
+const first_load = "\rllljf"
+
+// Plays the first load, and calls `meddle` once that's saved. The caller ends the game after 3s.
+fn play_and_meddle<E>(meddle: concurrent fn() fails E) -> u8 {
+  Env.arguments = ["--folder", "home", "--forest", "7"]
+  Stdin.after(100ms, first_load)
+  (exit_code, _) = tasks.all(
+    () => main(),
+    () => {
+      _ = tasks.sleep(2s)
+      meddle()
+    },
+  )
+
+  exit_code
+}
+
+test "a save that's deleted or emptied during play is written again on the way out" {
+  run_as_written()
+  (is_deleted, is_quit) = (each(true, false), each(true, false))
+  if is_quit { Stdin.after(3s, "q") } else { Signals.after(3s, :term) }
+  exit_code = play_and_meddle(() => {
+    if is_deleted { io.remove(save_file) } else { io.save(save_file, "") }
+  })
+
+  expect if is_quit { exit_code == 0 } else { Signals.exit_signal == :term }
+  season = save.load(folder_at("home"))?.season else panic("the game is gone")
+  expect (season.turn(), season.family.food) == (12, 68)
+  expect season.bird.throat.map(fruit => fruit.species.name) == List.filled(8, "fig")
+}
+
+test "q fails if the folder has been deleted, and doesn't make it again" {
+  run_as_written()
+  Stdin.after(3s, "q")
+  expect play_and_meddle(() => io.remove_tree("home")) == 1 and not io.exists("home")
+  expect Log.lines.any(line => line.contains("weren't saved"))
+}
+
+test "q leaves alone a save that was copied in after the last move's" {
+  run_as_written()
+  Stdin.after(3s, "q")
+  expect play_and_meddle(() => save.store(folder_at("home"), Game.new(8))) == 0
+  expect save.load(folder_at("home")) == Game.new(8)
+}
