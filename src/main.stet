@@ -119,6 +119,11 @@ fn run(options: Options) -> ui.Ending {
     after terminal.full_screen returned _ { save_changes returned _ }
   }
 
+  // Whatever happened to the file during play, a game was then read from it.
+  claim if succeeds {
+    after terminal.full_screen returned _ { last save.load returned some(_) }
+  }
+
   folder = io.Folder.open_or_create(save_folder(options))
   _lock = lock(folder)
   var state = open_game(folder, options.forest)

@@ -1,4 +1,5 @@
 // These tests run the real main on a fake terminal. Time is simulated, so waiting takes no time.
+import file_details
 import sockets { FakeSignals }
 import system { FakeDisk, FakeEnv, FakeLog, FakeStdin, FakeStdout }
 import tasks
@@ -193,7 +194,7 @@ const save_file = "home/forest.save"
 // These keys close the help in a new forest 7, and fill his throat at the nearest fig.
 const first_load = "\rllljf"
 
-// Plays the first load, and calls `meddle` once that's saved. The caller ends the game after 3s.
+// Plays the first load, and calls `meddle` once that's saved. The caller ends the game later.
 fn play_and_meddle<E>(meddle: concurrent fn() fails E) -> u8 {
   Env.arguments = ["--folder", "home", "--forest", "7"]
   Stdin.after(100ms, first_load)
@@ -234,4 +235,82 @@ test "q leaves alone a save that was copied in after the last move's" {
   Stdin.after(3s, "q")
   expect play_and_meddle(() => save.store(folder_at("home"), Game.new(8))) == 0
   expect save.load(folder_at("home")) == Game.new(8)
+}
+
+// What can befall a save while the game is open.
+type Mishap =
+  | deleted
+  | overwritten(List<u8>)
+  | cut_short(u16)
+  | byte_changed(u16)
+  | replaced_by_backup
+  | replaced_by_link
+  | replaced_by_folder
+  | folder_deleted
+  | unreadable
+
+fn cause(mishap: Mishap) {
+  var contents = io.read(save_file)
+  match mishap {
+    :deleted => io.remove(save_file)
+    :overwritten(other) => io.save(save_file, other)
+    :cut_short(size) => io.save(save_file, contents[..Int(size) % contents.size])
+    :byte_changed(at) => {
+      contents[Int(at) % contents.size] ^= 1
+      io.save(save_file, contents)
+    }
+    :replaced_by_backup => save.store(folder_at("home"), Game.new(8))
+    :replaced_by_link => {
+      io.remove(save_file)
+      file_details.make_symlink("nowhere", save_file)
+    }
+    :replaced_by_folder => {
+      io.remove(save_file)
+      io.make_folders(save_file)
+    }
+    :folder_deleted => io.remove_tree("home")
+    // As when its permissions are taken away, writing it again doesn't help.
+    :unreadable => for _ in 0..9 { Fs.read.answer_next(:failed(:denied)) }
+  }
+}
+
+test "whatever befalls the save, every way out leaves a game or reports an error" (mishap: Mishap) {
+  run_as_written()
+  has_moved_since = each(false, true)
+  if has_moved_since { Stdin.after(2400ms, ".") }
+  way_out = each(0..4)
+  match way_out {
+    0 => Stdin.after(2500ms, "q")
+    1 => Stdin.after(2500ms, "\x03")
+    2 => Signals.after(2500ms, :term)
+    else => Signals.after(2500ms, :hup)
+  }
+
+  exit_code = play_and_meddle(() => cause(mishap))
+  is_beyond_repair =
+    mishap is :replaced_by_link | :replaced_by_folder | :folder_deleted | :unreadable
+  expect Log.lines.any(line => line.contains("weren't saved")) == is_beyond_repair
+  expect (exit_code == 1) == is_beyond_repair
+  if is_beyond_repair { return }
+
+  game = save.load(folder_at("home")) else panic("the game is gone")
+  expect (game.number, game.season.turn())
+    == if has_moved_since {
+      (7, 13)
+    } else if mishap is :replaced_by_backup {
+      (8, 0)
+    } else {
+      (7, 12)
+    }
+}
+
+test "Ctrl-Z writes a lost save again, since the game may never be resumed" {
+  run_as_written()
+  Stdin.after(3s, "q")
+  _ = play_and_meddle(() => {
+    cause(each(Mishap.deleted, Mishap.cut_short(0)))
+    Stdin.after(100ms, "\x1a")
+    _ = tasks.sleep(110ms)
+    expect saved_turn() == 12
+  })
 }
