@@ -9,7 +9,7 @@ None.
 3. Each fruit that he swallows drops one seed, exactly 12 turns later, wherever he is then.
 4. Every new tree grew from one particular seed that he dropped, on that spot and of that kind, and no seed grows two trees.
 5. A seed becomes a tree if its spot has enough light and isn't too crowded, and never otherwise.
-6. My forest is never lost. The game comes back as I left it, and a save that can't be read is left alone.
+6. My forest is never lost. The game comes back as I left it. After a quit with no error, the folder holds a save that can be read. One that can't be read when the game starts is left alone.
 7. Once the years have passed, every chick that ever fledged either has exactly one home or has left for good. Every home is fit, and at least 5 hops from every other.
 8. A gift is counted once, and a tree grows from it only by a seed that he drops.
 9. `f` takes exactly one turn for each fruit that it moves, and no others. The roost at a season's end isn't one of its turns.
@@ -46,7 +46,8 @@ None.
 - The map shows one thing on each spot, so he or the nest can hide a troop, a troop can hide another, and a seed that won't grow can hide a `+` or a `*`. A home's letter is small and underlined, and so is that of a troop in it.
 - While the window is too small to show the game, only `q` works.
 - The game is saved within a second of its start and of each move, before Ctrl-Z suspends it, and on the way out, even partway through a season.
+- On the way out, and before Ctrl-Z suspends it, the game is written again if its save is missing or no longer reads as a game. A save that still can't be read then counts as a failure.
 - If it can't be saved, play goes on under a warning, and `q` gives up the unsaved moves with an error, without asking first.
-- A save that's copied into the folder during play is replaced by the next move's save, so quit before restoring a backup.
+- A save that's copied into the folder during play is replaced by the next move's save. If it can be read, and came after the last move was saved, quitting leaves it alone.
 - A game stays with its folder, even if that's moved during play. A folder that's deleted during play isn't made again. The folder may be a link, but `forest.save` inside it may not.
 - A bad season costs only its chicks, and the game goes on for as long as one feeding tree stands. When the last has fallen, `n` replaces the game with a new forest, asks nothing and keeps nothing. `--forest` never replaces a saved game, and is refused if that's in another forest.

@@ -60,8 +60,10 @@ Saving:
 - If the save can't be read when the game starts, it's left alone, and nothing is saved.
 - The folder is opened once, and all reading and saving goes through it, so a save can't land in another folder that has since taken its name.
 - Saving doesn't change the game. Neither a new game nor one whose save failed is taken for saved. When the screen closes, a game that has changed since its last save is saved, or else play ends in a failure.
+- Play ends without a failure only if a game was read from the folder after the screen closed.
+- The last save writes only the game that's being played. If that hasn't changed since it was saved, it's written only after the file was tried and gave no game.
 
-The save is read only at the start, so none of this covers a file that's replaced, damaged or deleted during play. The next move's save overwrites whatever is there, and a quit with no new move writes nothing.
+A move's save overwrites whatever is there, even a backup that was copied in during play.
 
 The proofs are about calls that finish, so they don't rule out a panic. After one in a key's handler, the terminal library puts the game back as it was before that key. They also take it on trust that this library passes on each key and keeps the game between keys, and that the disk keeps what it was given.
 
@@ -71,4 +73,4 @@ When a save is read, it's refused if its checksum is wrong, or if it breaks a ru
 ## What's only tested
 Which key does what and on which pages, that only `q` works in a window that's too small, and all that's shown on the screen, including a load's news and its count of fruits, the `+` and `*` forecasts, whether a home would still be fit, the counts of chicks raised and young gone, and when the celebration appears. His strength, what he learns, the rest of what the monkeys do, how gaps open and close, the first forest and that it has no young or goal yet, the food and eggs that a season starts with, how long a tree lives, when fruit ripens and rots and how much there is, and tracing a tree's ancestors beyond its own seed.
 
-So is the rest of saving: that the game is read from the file that it was saved in, handed to the screen as it was, and saved within a second of each move and before Ctrl-Z, that a failure is reported, that a crash or a power cut leaves a whole save, that the checksum notices damage, that two copies can't share a folder, and that older saves still load.
+So is the rest of saving: that the game is read from the file that it was saved in, handed to the screen as it was, and saved within a second of each move and before Ctrl-Z, that a save that's lost or damaged during play is written again on the way out and before Ctrl-Z, that a failure is reported, that a crash or a power cut leaves a whole save, that the checksum notices damage, that two copies can't share a folder, and that older saves still load.

@@ -28,7 +28,14 @@ const save_interval = 1s
 // game was then read or found to be missing. There's no other way to write a file.
 claim before save.load(_) { io.Folder.lock returned _ }
 claim before save.store(_, _) { save.load returned _ }
-claim never uses files except [io.Folder.open_or_create, io.Folder.lock, save.load, save.store]
+
+claim never uses files except [
+  io.Folder.open_or_create,
+  io.Folder.lock,
+  save.load,
+  save.verify,
+  save.store,
+]
 
 // A folder's name can come to mean another game's folder, so it's looked up once. From then on,
 // files are reached only through the open folder.
@@ -41,7 +48,7 @@ claim never uses files except [
 
 type Failure { message: LogLine }
 
-// `saved` is the game that the folder holds, if any.
+// `saved` is the game that was last read or stored, if any. The file may have changed since.
 type State { app: App, saved: Game? }
 
 fn save_folder(options: Options) -> Path {
@@ -94,20 +101,49 @@ fn save_changes(folder: io.Folder, edit state: State) {
   }
 }
 
+// Saves any changes, and writes the game again if the file no longer reads as one.
+fn save_and_verify(folder: io.Folder, edit state: State) {
+  claim identical(state.app, old state.app)
+  claim if succeeds { save_changes returned _ and last save.verify returned _ }
+
+  // Once the last move is saved, any game in the file is left alone, since it may be a backup.
+  claim before save.store(_, game) { identical(game, old state.app.game) }
+  claim if old state.saved == old state.app.game { save.store never called or save.verify failed _ }
+
+  save_changes(folder, edit state)
+  save.verify(folder) catch _ {
+    save.store(folder, state.app.game)
+
+    // The new file keeps the old one's permissions, so it may be no easier to read.
+    save.verify(folder)
+  }
+}
+
 // Play goes on after a failure, and the save is tried again.
 fn autosave(folder: io.Folder, edit state: State) {
   claim identical(state.app.game, old state.app.game)
 
   // Ctrl-Z stops the timer with the program, so save first. The key then goes on to suspend it.
-  var is_due = ui.every("save", save_interval)
+  is_due = ui.every("save", save_interval)
+  var is_suspending = false
   ui.intercept_keys(event => {
-    if event is :key(:char('z'), :ctrl) { is_due = true }
+    if event is :key(:char('z'), :ctrl) { is_suspending = true }
     false
   })
 
-  if is_due {
+  if is_due or is_suspending {
+    // A warning stays until the file is known to be good.
+    must_verify = is_suspending or not state.app.warning.is_empty()
     state.app.warning.clear()
-    save_changes(folder, edit state) catch e { state.app.warning = "Not saved: {e}" }
+    {
+      if must_verify {
+        save_and_verify(folder, edit state)
+      } else {
+        save_changes(folder, edit state)
+      }
+    } catch e {
+      state.app.warning = "Not saved: {e}"
+    }
   }
 }
 
@@ -121,7 +157,7 @@ fn run(options: Options) -> ui.Ending {
 
   // Whatever happened to the file during play, a game was then read from it.
   claim if succeeds {
-    after terminal.full_screen returned _ { last save.load returned some(_) }
+    after terminal.full_screen returned _ { save.verify returned _ }
   }
 
   folder = io.Folder.open_or_create(save_folder(options))
@@ -143,7 +179,7 @@ fn run(options: Options) -> ui.Ending {
 
   // If a signal stopped the program, it exits by that signal once main has returned.
   if received is some(signal) { Signals.exit_with_signal(signal) }
-  save_changes(folder, edit state) catch e {
+  save_and_verify(folder, edit state) catch e {
     fail Failure { message: "the last moves weren't saved: {e}" }
   }
 

@@ -1,5 +1,6 @@
 // These tests run the real main on a fake terminal. Time is simulated, so waiting takes no time.
 import file_details
+import sim
 import sockets { FakeSignals }
 import system { FakeDisk, FakeEnv, FakeLog, FakeStdin, FakeStdout }
 import tasks
@@ -306,11 +307,27 @@ test "whatever befalls the save, every way out leaves a game or reports an error
 
 test "Ctrl-Z writes a lost save again, since the game may never be resumed" {
   run_as_written()
+  sim.set_max_delay(0ms)  // It looks straight after the key.
   Stdin.after(3s, "q")
   _ = play_and_meddle(() => {
     cause(each(Mishap.deleted, Mishap.cut_short(0)))
     Stdin.after(100ms, "\x1a")
     _ = tasks.sleep(110ms)
+    expect saved_turn() == 12
+  })
+}
+
+test "if Ctrl-Z can't write a lost save again, it's tried until there's room" {
+  run_as_written()
+  Stdin.after(9s, "q")
+  _ = play_and_meddle(() => {
+    cause(:deleted)
+    Fs.free_bytes = 0
+    Stdin.after(100ms, "\x1a")
+    _ = tasks.sleep(3s)
+    expect saved_turn() is none and Stdout.out.contains("saved:")
+    Fs.free_bytes = 1_000_000
+    _ = tasks.sleep(1s)
     expect saved_turn() == 12
   })
 }

@@ -42,6 +42,14 @@ pub fn load(folder: io.Folder) -> Game? {
   decode(contents) else fail Damaged {}
 }
 
+// Fails unless the folder holds a game that can be read.
+pub fn verify(folder: io.Folder) {
+  claim never uses files except [files.read]
+  claim succeeds == any io.Folder.read(_, _, _) returned contents { decode(contents) is not none }
+
+  if decode(folder.read(file_name)) is none { fail folder.error(file_name, :changed) }
+}
+
 pub fn store(folder: io.Folder, game: Game) {
   // The file is replaced in one durable step, or not at all.
   claim never uses files except [io.Folder.save]
