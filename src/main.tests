@@ -331,3 +331,25 @@ test "if Ctrl-Z can't write a lost save again, it's tried until there's room" {
     expect saved_turn() == 12
   })
 }
+
+test "a relative XDG_DATA_HOME is passed over for HOME" {
+  run_as_written()
+  Env.arguments = ["--forest", "7"]
+  Env.vars = Map.of_pairs([("HOME", "/player"), ("XDG_DATA_HOME", "rel")])
+  Stdin.after(100ms, first_load + "q")
+  expect main() == 0 and not io.exists("rel")
+  expect save.load(folder_at("/player/.local/share/figs"))?.season.turn() == 12
+}
+
+test "with a relative HOME it needs --folder, which may be relative" {
+  run_as_written()
+  Env.arguments = []
+  Env.vars["HOME"] = "relhome"
+  if each(false, true) { Env.vars["XDG_DATA_HOME"] = "rel" }
+  Stdin.after(100ms, "\r.q")
+  expect main() == 1 and Log.lines.any(line => line.contains("--folder"))
+  expect not io.exists("relhome") and not io.exists("rel")
+
+  Env.arguments = ["--folder", "rel/figs"]
+  expect main() == 0 and save.load(folder_at("rel/figs"))?.season.turn() == 1
+}
