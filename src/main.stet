@@ -150,6 +150,11 @@ fn autosave(folder: io.Folder, edit state: State) {
 fn run(options: Options) -> ui.Ending {
   claim io.Folder.open_or_create.calls.size <= 1
 
+  // Only --folder can make the game depend on the working folder.
+  claim before io.Folder.open_or_create(path) {
+    options.folder is not none or path.display().starts_with("/")
+  }
+
   // The game is saved on the way out.
   claim if succeeds {
     after terminal.full_screen returned _ { save_changes returned _ }

@@ -353,3 +353,37 @@ test "with a relative HOME it needs --folder, which may be relative" {
   Env.arguments = ["--folder", "rel/figs"]
   expect main() == 0 and save.load(folder_at("rel/figs"))?.season.turn() == 1
 }
+
+// What a variable that should name a folder may hold.
+type Variable = unset | absolute | relative(Text)
+
+// Returns the folder that the variable then names, whatever the working folder is.
+fn set_variable(name: Str, variable: Variable, absolute: Str) -> Text? {
+  match variable {
+    :unset => {}
+    :absolute => Env.vars[name] = absolute
+    :relative(text) => Env.vars[name] = each("", "~/", "./", "../") + text.trim_chars("/")
+  }
+
+  if variable is :absolute { absolute } else { none }
+}
+
+test "only an absolute variable says where to save" (data_home: Variable, home: Variable) {
+  run_as_written()
+  Env.arguments = []
+  expected = [
+    set_variable("XDG_DATA_HOME", data_home, "/games").map(at => "{at}/figs/forest.save"),
+    set_variable("HOME", home, "/player").map(at => "{at}/.local/share/figs/forest.save"),
+  ]
+    .filter_map(file => file)
+    .first()
+
+  Stdin.after(100ms, "q")
+  exit_code = main()
+  if expected is some(file) {
+    expect exit_code == 0 and Fs.files.keys() == [file]
+  } else {
+    expect exit_code == 1 and Log.lines.any(line => line.contains("--folder"))
+    expect io.list_names(".").is_empty()
+  }
+}
