@@ -8,7 +8,7 @@ The goal is four young with homes at once. A fledgling settles in a sown tree th
     out/figs                                    # starts a game, or goes on with the saved one
     out/figs --folder second-game --forest 7    # another game, in a forest of your choice
 
-It needs a terminal of at least 80 by 24. The game saves itself in `$XDG_DATA_HOME/figs` or `~/.local/share/figs`.
+It needs a terminal of at least 80 by 24. The game saves itself in `$XDG_DATA_HOME/figs` or else in `$HOME/.local/share/figs`. An `XDG_DATA_HOME` or a `HOME` that isn't an absolute path, such as one with an unexpanded `~`, counts as unset. If both are unset, the game doesn't start until you give it `--folder`, which may be relative.
 
 | Key | What it does |
 |-|-|
@@ -58,6 +58,7 @@ A home bears 2 fewer fruits than its kind, and monkeys neither go for it nor eat
 Saving:
 - The bytes that are written for a game read back as that game, and opening a folder that has a save gives that game, never a new one.
 - If the save can't be read when the game starts, it's left alone, and nothing is saved.
+- Unless `--folder` is given, the folder's path is absolute.
 - The folder is opened once, and all reading and saving goes through it, so a save can't land in another folder that has since taken its name.
 - Saving doesn't change the game. Neither a new game nor one whose save failed is taken for saved. When the screen closes, a game that has changed since its last save is saved, or else play ends in a failure.
 - Play ends without a failure only if a game was read from the folder after the screen closed.
@@ -73,4 +74,4 @@ When a save is read, it's refused if its checksum is wrong, or if it breaks a ru
 ## What's only tested
 Which key does what and on which pages, that only `q` works in a window that's too small, and all that's shown on the screen, including a load's news and its count of fruits, the `+` and `*` forecasts, whether a home would still be fit, the counts of chicks raised and young gone, and when the celebration appears. His strength, what he learns, the rest of what the monkeys do, how gaps open and close, the first forest and that it has no young or goal yet, the food and eggs that a season starts with, how long a tree lives, when fruit ripens and rots and how much there is, and tracing a tree's ancestors beyond its own seed.
 
-So is the rest of saving: that the game is read from the file that it was saved in, handed to the screen as it was, and saved within a second of each move and before Ctrl-Z, that a save that's lost or damaged during play is written again on the way out and before Ctrl-Z, that a failure is reported, that a crash or a power cut leaves a whole save, that the checksum notices damage, that two copies can't share a folder, and that older saves still load.
+So is the rest of saving: which variable chooses the folder, that the game is read from the file that it was saved in, handed to the screen as it was, and saved within a second of each move and before Ctrl-Z, that a save that's lost or damaged during play is written again on the way out and before Ctrl-Z, that a failure is reported, that a crash or a power cut leaves a whole save, that the checksum notices damage, that two copies can't share a folder, and that older saves still load.

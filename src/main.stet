@@ -51,11 +51,18 @@ type Failure { message: LogLine }
 // `saved` is the game that was last read or stored, if any. The file may have changed since.
 type State { app: App, saved: Game? }
 
+fn if_absolute(path: Path?) -> Path? {
+  found = try path
+  if found.display().starts_with("/") { found } else { none }
+}
+
 fn save_folder(options: Options) -> Path {
   options.folder?.path()
-    else settings.path("XDG_DATA_HOME/figs")
-    else settings.path("HOME/.local/share/figs")
-    else fail Failure { message: "HOME isn't set, so say where to save with --folder" }
+    else if_absolute(settings.path("XDG_DATA_HOME/figs"))
+    else if_absolute(settings.path("HOME/.local/share/figs"))
+    else fail Failure {
+      message: "HOME isn't set to an absolute path, so say where to save with --folder",
+    }
 }
 
 // Two copies on one folder would overwrite each other's seasons.
