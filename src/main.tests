@@ -5,6 +5,8 @@ import sockets { FakeSignals }
 import system { FakeDisk, FakeEnv, FakeLog, FakeStdin, FakeStdout }
 import tasks
 import unix { FakeTerminal }
+import ./forest { place }
+import ./map
 
 with Env = FakeEnv { vars: Map(), arguments: ["--folder", "home", "--forest", "1"] },
   Fs, Disk, FileInfo, FileControl = FakeDisk.new(),
@@ -386,4 +388,27 @@ test "only an absolute variable says where to save" (data_home: Variable, home: 
     expect exit_code == 1 and Log.lines.any(line => line.contains("--folder"))
     expect io.list_names(".").is_empty()
   }
+}
+
+test "a terminal with 16 colors shows how far he sees, and how bright each gap is" {
+  run_as_written()
+  Env.arguments = ["--folder", "home", "--forest", "7"]
+  Env.vars["TERM"] = each("xterm", "linux", "screen")
+  Stdin.after(100ms, "\r")
+  Stdin.after(2s, "q")
+  (_, screen) = tasks.all(
+    () => main(),
+    () => {
+      _ = tasks.sleep(1s)
+      map.cells_shown(Stdout.out)
+    },
+  )
+
+  // Four gaps with light 2, 3, 6 and 7, then leaves that are in sight and leaves that aren't.
+  spots = [place(-6, -7), place(0, 2), place(-2, 0), place(-3, 0), place(4, 0), place(5, 0)]
+  cells = spots.map(spot => map.cells_at(screen, spot)[1])
+  expect Set.of(cells.map(cell => cell.style.background)[..5]).size == 5
+  expect cells[4].style != cells[5].style and cells.all(cell => cell.is_visible())
+  expect cells[4].style == map.cells_at(screen, place(1, 0))[1].style
+  expect cells[5].style == map.cells_at(screen, place(8, 0))[1].style
 }
