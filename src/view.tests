@@ -1,6 +1,11 @@
 // A Session runs the view with no terminal.
+import colors { ColorSupport }
+import extra/tui { Color, Style }
+import ./app { Page }
 import ./forest { old_tree, place, staged_forest }
 import ./game { Game, add_trees, finish_season, fledge, game_on_turn, staged_game }
+import ./grid { Spot }
+import ./map { Cell }
 import ./player
 import ./save
 import ./species { Species }
@@ -512,4 +517,93 @@ test "the line of keys and the help mention f, and lose no other key" {
   help = screen_after("?")
   expect help.contains("f: pick or feed a whole load, at one turn for each fruit")
   expect help.contains("e: eat   .: wait") and help.contains("nothing moves until you do.")
+}
+
+// The screen as it's sent to a terminal with these colors.
+fn cells_of(take app: App, palette: ColorSupport) -> List<List<Cell>> {
+  var session = ui.Session.new((80, 24)), display = tui.Display.new(tui.Modes { palette })
+  frame = session.render((edit provider) => with ui.View = edit provider { show(edit app) })
+  map.cells_shown(display.draw(frame))
+}
+
+// The Linux console shows a bright background as the ordinary one.
+fn dulled(background: Color) -> Color {
+  :numbered(number) = background else return background
+  ordinary: List<Color> = [:black, :red, :green, :yellow, :blue, :magenta, :cyan, :white]
+  if number < 16 { ordinary[Int(number) % 8] } else { background }
+}
+
+type Ground = leaves_in_sight | leaves_beyond | gap(Int)
+
+// A gap is known by the least light of its step, which is 1, 3, 5 or 7.
+fn ground_at(game: Game, spot: Spot) -> Ground {
+  light = game.forest.canopy.light(spot)
+  if light > 0 { return :gap(min(light - (light + 1) % 2, 7)) }
+  if spot.hops_to(game.season.bird.spot) <= 4 { :leaves_in_sight } else { :leaves_beyond }
+}
+
+fn is_bare(game: Game, spot: Spot) -> Bool {
+  spot != nest
+    and spot != game.season.bird.spot
+    and game.forest.tree_at(spot) is none
+    and game.season.troops.all(troop => troop.spot != spot)
+}
+
+// Enough moves to reach a second season, which may have homes.
+type Moves = Int where 0 <= it <= 300
+
+fn game_after(number: u64, moves: Moves) -> Game {
+  var game = Game.new(number)
+  for _ in 0..moves {
+    if game.season.is_over() { _ = game.pass_years() }
+    _ = game.act(player.choose(game, :gardener))
+  }
+
+  game
+}
+
+test "with 16 colors or 256, every mark shows, and no two kinds of ground look alike" (
+  number: u64,
+  moves: Moves,
+) {
+  set_time_limit(120s)
+  game = game_after(number, moves)
+  palette = each(ColorSupport.ansi16, ColorSupport.ansi256)
+  for page in [Page.forest, Page.almanac(0), Page.help(0)] {
+    for cell in cells_of(App { game, page }, palette).join([]) {
+      as_dulled = Style { ..cell.style, background: dulled(cell.style.background) }
+      expect cell.is_visible() and Cell { ..cell, style: as_dulled }.is_visible()
+    }
+  }
+
+  // A gap is told by its background, since a seed, a + or a * can take the place of its dot.
+  screen = cells_of(App.new(game), palette)
+  looks = Set.of(grid.all_spots().filter(spot => is_bare(game, spot)).map(spot => {
+    style = map.cells_at(screen, spot)[0].style
+    (ground_at(game, spot), style.color, dulled(style.background))
+  }))
+
+  for (ground, color, background) in looks {
+    for (other, other_color, other_background) in looks {
+      if ground == other { continue }
+      are_leaves = ground is not :gap(_) and other is not :gap(_)
+      expect background != other_background or (are_leaves and color != other_color)
+    }
+  }
+}
+
+test "the help shows each step of light as the map does" {
+  palette = each(ColorSupport.ansi16, ColorSupport.ansi256)
+  game = Game.new(7)
+  screen = cells_of(App.new(game), palette)
+  gaps = [place(-6, -7), place(0, 2), place(-2, 0), place(-3, 0)]
+  expect gaps.map(spot => game.forest.canopy.light(spot)) == [2, 3, 6, 7]
+
+  (steps, help) =
+    (gaps.map(spot => map.cells_at(screen, spot)), cells_of(App { game, page: :help(0) }, palette))
+  expect help[18][2..14] == steps.join([])
+  expect screen_after("?").lines()[18].contains(" .  .  .  .  gaps, dark to bright")
+
+  // Beside each species is the darkest gap that it could grow in.
+  for row in 0..3 { expect help[10 + row][29..32] == steps[1 + row] }
 }
