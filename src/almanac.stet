@@ -1,4 +1,5 @@
 // The page that lists the standing trees, with what he knows of each and where it came from.
+import colors { ColorSupport }
 import extra/tui { Frame, Run }
 import ./forest { Tree }
 import ./game { Game }
@@ -41,9 +42,9 @@ fn family_line(line: [Tree]) -> Text {
   "{names[..3].join(" ← ")} ← {names.size - 4} more ← {names[names.size - 1]}"
 }
 
-pub fn draw(edit frame: Frame, game: Game, selected: Size) {
+pub fn draw(edit frame: Frame, game: Game, selected: Size, palette: ColorSupport) {
   frame.put(0, 0, "The trees of forest {game.number}", paint.strong)
-  map.draw(edit frame, game)
+  map.draw(edit frame, game, palette)
   first = selected - selected % list_rows
   for row, tree in game.forest.trees[first..].first_items(list_rows) {
     frame.put_row(panel.left, 1 + row, [map.crown(game, tree)])

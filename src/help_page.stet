@@ -1,4 +1,5 @@
 // The two pages that open a new game, and say how to play.
+import colors { ColorSupport }
 import extra/tui { Frame, Run, Style }
 import ./hornbill
 import ./map
@@ -84,13 +85,15 @@ const rules_of_the_young: List<(Text, List<Text>)> = [
   ),
 ]
 
-fn draw_species(edit frame: Frame, top: Int) {
+fn draw_species(edit frame: Frame, top: Int, palette: ColorSupport) {
   frame.put(2, top, "          food  ripens every   its seedling needs", paint.faint)
   for row, species in Species.all {
     frame.put(2, top + 1 + row, paint.letter(species), paint.ripe(species))
     frame.put(4, top + 1 + row, species.name, paint.plain)
     frame.put(12, top + 1 + row, "{species.food}", paint.plain)
     frame.put(18, top + 1 + row, "{species.cycle} turns", paint.plain)
+    gap = map.gap_mark(palette, species.min_light)
+    frame.put(29, top + 1 + row, gap.text, gap.style)
     frame.put(
       33,
       top + 1 + row,
@@ -100,46 +103,35 @@ fn draw_species(edit frame: Frame, top: Int) {
   }
 }
 
-fn draw_legend(edit frame: Frame, top: Int) {
-  entries = [
-    (map.bird, "you"),
-    (map.trunk, "the nest"),
-    (Run { text: "oMo", style: map.monkey }, "monkeys, who can't cross gaps"),
-    (Run { text: "Z ?", style: map.monkey }, "asleep in a tree (M if awake)"),
-    (
-      Run { text: " . ", style: Style { color: paint.ink, background: map.floor_color(5) } },
-      "a gap: the paler, the brighter",
-    ),
-    (Run { text: " f ", style: paint.unripe(:fig) }, "a seed that you dropped"),
-    (Run { text: "F ?", style: paint.unripe(:fig) }, "unknown: perch in it, or see it ripe"),
-    (Run { text: "F12", style: paint.unripe(:fig) }, "ripens in 12 turns"),
-    (Run { text: "F●7", style: paint.ripe(:fig) }, "7 ripe fruits (? if out of sight)"),
-    (map.as_home(Run { text: "F●7", style: paint.ripe(:fig) }), "a small letter: a young's home"),
-    (
-      Run { text: " + ", style: Style { color: paint.ink, background: map.floor_color(7) } },
-      "your next seed would grow here",
-    ),
-    (
-      Run { text: " * ", style: Style { color: paint.ink, background: map.floor_color(7) } },
-      "and its tree could be a home",
-    ),
+fn draw_legend(edit frame: Frame, top: Int, palette: ColorSupport) {
+  entries: List<(List<Run>, Str)> = [
+    ([map.bird], "you"),
+    ([map.trunk], "the nest"),
+    ([Run { text: "oMo", style: map.monkey }], "monkeys, who can't cross gaps"),
+    ([Run { text: "Z ?", style: map.monkey }], "asleep in a tree (M if awake)"),
+    ([1, 3, 5, 7].map(light => map.gap_mark(palette, light)), "gaps, dark to bright"),
+    ([Run { text: " f ", style: paint.unripe(:fig) }], "a seed that you dropped"),
+    ([Run { text: "F ?", style: paint.unripe(:fig) }], "unknown: perch in it, or see it ripe"),
+    ([Run { text: "F12", style: paint.unripe(:fig) }], "ripens in 12 turns"),
+    ([Run { text: "F●7", style: paint.ripe(:fig) }], "7 ripe fruits (? if out of sight)"),
+    ([map.as_home(Run { text: "F●7", style: paint.ripe(:fig) })], "a small letter: a young's home"),
+    ([map.seedbed_mark(palette, 7, has_star: false)], "your next seed would grow here"),
+    ([map.seedbed_mark(palette, 7, has_star: true)], "and its tree could be a home"),
   ]
 
-  for at, (mark, meaning) in entries {
-    (column, row) = (2 + at / 6 * 36, top + at % 6)
-    frame.put(column, row, mark.text, mark.style)
-    frame.put(column + 4, row, meaning, paint.plain)
+  for at, (marks, meaning) in entries {
+    frame.put_row(2 + at / 6 * 36, top + at % 6, marks + [Run { text: " {meaning}" }])
   }
 }
 
-fn draw_basics(edit frame: Frame) {
+fn draw_basics(edit frame: Frame, palette: ColorSupport) {
   for row, line in perched_bird { frame.put(1, row, line, Style { color: :yellow }) }
   for row, line in sealed_trunk { frame.put(19, row, line, Style { color: :numbered(130) }) }
   frame.put(31, 0, "FIGS THROUGH THE SLIT", paint.strong)
   frame.put(31, 1, "The goal: four young with homes at once.", paint.good)
   for row, line in story { frame.put(31, 2 + row, line, paint.plain) }
-  draw_species(edit frame, 9)
-  draw_legend(edit frame, 14)
+  draw_species(edit frame, 9, palette)
+  draw_legend(edit frame, 14, palette)
   frame.put(
     2,
     20,
@@ -168,6 +160,6 @@ fn draw_young(edit frame: Frame) {
   frame.put(0, 23, "enter play   ↑ how to play   q quit", paint.faint)
 }
 
-pub fn draw(edit frame: Frame, page: Size) {
-  if page == 0 { draw_basics(edit frame) } else { draw_young(edit frame) }
+pub fn draw(edit frame: Frame, page: Size, palette: ColorSupport) {
+  if page == 0 { draw_basics(edit frame, palette) } else { draw_young(edit frame) }
 }

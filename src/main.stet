@@ -177,11 +177,12 @@ fn run(options: Options) -> ui.Ending {
   var state = open_game(folder, options.forest)
   if state.app.game.is_untouched() { state.app.page = :help(0) }
   (ending, received) = terminal.full_screen(time_to_stop, screen => with ScreenIo = screen.io() {
+    palette = ScreenIo.palette()
     ui.run(
       edit state,
       ui.Options { uses_mouse: false },
       (edit draft, edit provider) => with ui.View = edit provider {
-        view.show(edit draft.app)
+        view.show(edit draft.app, palette)
         autosave(folder, edit draft)
       },
     )

@@ -75,7 +75,10 @@ fn play(choices: [u8]) -> (Text, Game) {
   typed = choices.first_items(20).map(choice => "{keys[Int(choice) % keys.size]}").join("")
   var app = App { game: Game.new(1), page: :help(0) }, session = ui.Session.new((80, 24))
   session.send_keys(typed)
-  _ = session.render((edit provider) => with ui.View = edit provider { view.show(edit app) })
+  _ = session.render((edit provider) => with ui.View = edit provider {
+    view.show(edit app, :ansi256)
+  })
+
   (typed, app.game)
 }
 

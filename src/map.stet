@@ -1,5 +1,6 @@
 // Draws the forest from above, with three columns for each spot.
-import extra/tui { Color, Frame, Run, Style }
+import colors { ColorSupport }
+import extra/tui { Frame, Run, Style }
 import ./forest { Tree }
 import ./game { Game }
 import ./grid { Spot, nest }
@@ -20,13 +21,38 @@ pub const monkey = Style { color: paint.ink, background: :numbered(252), bold: t
 
 const leaves = ["♣  ", " ♠ ", "  ♣", " ♣ ", "♠ ♣", " ♣♣", "♠  "]
 
+// The leaves are brighter as far as he can see. A terminal with 16 colors has too few greens and
+// yellows for these shades, so it gets its own. None of those is a bright background, since the
+// Linux console has none.
+table leaf_style(palette: ColorSupport, is_in_sight: Bool) -> Style {
+  :ansi16 | true  => Style { color: :black, background: :green }
+  :ansi16 | false => Style { color: :green, background: :black }
+  _       | true  => Style { color: :numbered(34), background: :numbered(22) }
+  _       | false => Style { color: :numbered(28), background: :numbered(22) }
+}
+
 // The steps are the light that the three species need.
-pub table floor_color(light: Size) -> Color {
-  0     => :numbered(22)
-  1..=2 => :numbered(58)
-  3..=4 => :numbered(100)
-  5..=6 => :numbered(142)
-  else  => :numbered(186)
+table gap_style(palette: ColorSupport, light: Size) -> Style {
+  :ansi16 | 0..=2 => Style { color: :white, background: :blue }
+  :ansi16 | 3..=4 => Style { color: :black, background: :cyan }
+  :ansi16 | 5..=6 => Style { color: :black, background: :yellow }
+  :ansi16 | _     => Style { color: :black, background: :white }
+  _       | 0..=2 => Style { color: :numbered(94), background: :numbered(58) }
+  _       | 3..=4 => Style { color: :numbered(94), background: :numbered(100) }
+  _       | 5..=6 => Style { color: :numbered(94), background: :numbered(142) }
+  _       | _     => Style { color: :numbered(94), background: :numbered(186) }
+}
+
+pub fn gap_mark(palette: ColorSupport, light: Size) -> Run {
+  Run { text: " . ", style: gap_style(palette, light) }
+}
+
+// It has a star if its tree could be a home.
+pub fn seedbed_mark(palette: ColorSupport, light: Size, has_star: Bool) -> Run {
+  Run {
+    text: if has_star { " * " } else { " + " },
+    style: Style { ..gap_style(palette, light), color: paint.ink, bold: true },
+  }
 }
 
 pub fn put(edit frame: Frame, spot: Spot, run: Run) {
@@ -71,37 +97,28 @@ fn troop_mark(game: Game, troop: Troop) -> Run {
   })
 }
 
-fn ground(game: Game, spot: Spot) -> Run {
-  background = floor_color(game.forest.canopy.light(spot))
-  if game.forest.canopy.is_gap(spot) {
-    return Run { text: " . ", style: Style { color: :numbered(94), background } }
-  }
-
-  // The leaves are brighter as far as he can see.
-  color: Color = :numbered(if game.season.can_see(spot) { 34 } else { 28 })
+fn ground(game: Game, spot: Spot, palette: ColorSupport) -> Run {
+  if game.forest.canopy.is_gap(spot) { return gap_mark(palette, game.forest.canopy.light(spot)) }
   text =
     leaves[(spot.x * spot.x * 3 + spot.y * spot.y * 5 + spot.x * spot.y + spot.x) % leaves.size]
-  Run { text, style: Style { color, background } }
+  Run { text, style: leaf_style(palette, game.season.can_see(spot)) }
 }
 
-// Marks the spots where the next seed to fall would grow, with a star if its tree could be a home.
-fn draw_seedbeds(edit frame: Frame, game: Game) {
+// Marks the spots where the next seed to fall would grow.
+fn draw_seedbeds(edit frame: Frame, game: Game, palette: ColorSupport) {
   meal = game.season.bird.gut.first() else return
   outlook = game.outlook()
   for spot in outlook.canopy.gaps {
     if outlook.prospect(meal.fruit.species, spot) is :suitable {
-      background = floor_color(outlook.canopy.light(spot))
-      put(edit frame, spot, Run {
-        text: if outlook.would_be_vacant(meal.seed_at(spot)) { " * " } else { " + " },
-        style: Style { color: paint.ink, background, bold: true },
-      })
+      has_star = outlook.would_be_vacant(meal.seed_at(spot))
+      put(edit frame, spot, seedbed_mark(palette, outlook.canopy.light(spot), has_star))
     }
   }
 }
 
-pub fn draw(edit frame: Frame, game: Game) {
-  for spot in grid.all_spots() { put(edit frame, spot, ground(game, spot)) }
-  draw_seedbeds(edit frame, game)
+pub fn draw(edit frame: Frame, game: Game, palette: ColorSupport) {
+  for spot in grid.all_spots() { put(edit frame, spot, ground(game, spot, palette)) }
+  draw_seedbeds(edit frame, game, palette)
   for seed in game.season.bird.dropped {
     species = seed.fruit.species
     frame.put(

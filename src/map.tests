@@ -9,7 +9,7 @@ import ./young { Home }
 
 fn marked_spots(game: Game, mark: u8) -> Set<Spot> {
   var frame = Frame.new((80, 24))
-  draw_seedbeds(edit frame, game)
+  draw_seedbeds(edit frame, game, :ansi256)
   text = frame.text()
   rows = text.lines()
   Set.of(grid.all_spots().filter(spot => rows.get(spot.y + 1)?.get(spot.x * 3 + 1) == mark))

@@ -1,4 +1,5 @@
 // What the screen shows, and what each key does.
+import colors { ColorSupport }
 import extra/term_ui as ui
 import extra/tui { Frame, Key }
 import ./almanac
@@ -19,14 +20,14 @@ const columns = 80
 const rows = 24
 
 // This runs again after every key or timer, so the state changes only inside a handler.
-pub fn show(edit app: App) {
+pub fn show(edit app: App, palette: ColorSupport) {
   claim identical(app.game, old app.game) or any key: Key { is_fair_press(old app, app, key) }
 
   ui.with_size((width, height) => {
     // A move can't be taken back, so none is made unseen.
     has_room = width >= columns and height >= rows
     ui.canvas((edit frame) => {
-      if has_room { draw_centered(edit frame, app) } else { ask_for_room(edit frame) }
+      if has_room { draw_centered(edit frame, app, palette) } else { ask_for_room(edit frame) }
     })
 
     ui.intercept_keys(event => {
@@ -135,14 +136,14 @@ fn ask_for_room(edit frame: Frame) {
   frame.put(0, 1, "or press q to quit.", paint.plain)
 }
 
-fn draw_centered(edit frame: Frame, app: App) {
+fn draw_centered(edit frame: Frame, app: App, palette: ColorSupport) {
   var screen = Frame.new((columns, rows))
   match app.page {
     :forest if app.game.is_lost() => years_page.draw_ending(edit screen, app.game)
     :forest if app.game.is_celebrating() => goal_page.draw(edit screen, app.game)
-    :forest => draw_season(edit screen, app)
-    :help(page) => help_page.draw(edit screen, page)
-    :almanac(selected) => almanac.draw(edit screen, app.game, selected)
+    :forest => draw_season(edit screen, app, palette)
+    :help(page) => help_page.draw(edit screen, page, palette)
+    :almanac(selected) => almanac.draw(edit screen, app.game, selected, palette)
     :young(scroll) => young_page.draw(edit screen, app.game, scroll)
     :years(years, scroll) => years_page.draw(edit screen, app.game, years, scroll)
   }
@@ -151,11 +152,11 @@ fn draw_centered(edit frame: Frame, app: App) {
   frame.put_frame((frame.columns - columns) / 2, (frame.rows - rows) / 2, screen)
 }
 
-fn draw_season(edit frame: Frame, app: App) {
+fn draw_season(edit frame: Frame, app: App, palette: ColorSupport) {
   game = app.game
   frame.put(0, 0, "Figs Through the Slit", paint.strong)
   frame.put(panel.left, 0, "{words.chicks(game.fledged())} raised", paint.plain)
-  map.draw(edit frame, game)
+  map.draw(edit frame, game, palette)
   panel.draw(edit frame, game)
 
   // News that needs more than its usual lines takes them from the foot of the map.

@@ -14,7 +14,9 @@ import ./young { Home, grove }
 fn render(edit app: App, keys: Str, size: (Int, Int) = (80, 24)) -> Text {
   var session = ui.Session.new(size)
   session.send_keys(keys)
-  session.render((edit provider) => with ui.View = edit provider { show(edit app) }).text()
+  session
+    .render((edit provider) => with ui.View = edit provider { show(edit app, :ansi256) })
+    .text()
 }
 
 // Returns the text on the screen after these keys are typed in forest 1.
@@ -71,7 +73,8 @@ test "as the window is resized, a key acts just when its page can be seen" (stro
     key = "{keys[Int(stroke.key) % keys.size]}"
     session.resize((80 + stroke.spare_columns, 24 + stroke.spare_rows))
     session.send_keys(key)
-    screen = session.render((edit provider) => with ui.View = edit provider { show(edit app) })
+    screen =
+      session.render((edit provider) => with ui.View = edit provider { show(edit app, :ansi256) })
     if screen.text().contains("q quit") { _ = render(edit seen_only, key) }
     expect app == seen_only
   }
@@ -80,7 +83,7 @@ test "as the window is resized, a key acts just when its page can be seen" (stro
 test "q quits in a window of any size" {
   var app = App.new(Game.new(1)), session = ui.Session.new((each(1, 79, 80), each(1, 23, 24)))
   session.send_keys("q")
-  _ = session.render((edit provider) => with ui.View = edit provider { show(edit app) })
+  _ = session.render((edit provider) => with ui.View = edit provider { show(edit app, :ansi256) })
   expect session.has_quit()
 }
 
@@ -522,7 +525,8 @@ test "the line of keys and the help mention f, and lose no other key" {
 // The screen as it's sent to a terminal with these colors.
 fn cells_of(take app: App, palette: ColorSupport) -> List<List<Cell>> {
   var session = ui.Session.new((80, 24)), display = tui.Display.new(tui.Modes { palette })
-  frame = session.render((edit provider) => with ui.View = edit provider { show(edit app) })
+  frame =
+    session.render((edit provider) => with ui.View = edit provider { show(edit app, palette) })
   map.cells_shown(display.draw(frame))
 }
 
