@@ -389,6 +389,24 @@ test "a quit doesn't skip the celebration, or repeat it" {
   expect render(edit app, "").contains("Season 10, turn 0")
 }
 
+test "the seeds' fates stay up through any Enters, until c" {
+  var app = App.new(Game.new(7))
+  expect render(edit app, ".".repeat(80)).contains("The brood is lost.")
+  fates = render(edit app, "\r".repeat(5))
+  expect fates.contains("Eight years pass.") and fates.contains("He dropped no seeds.")
+  expect fates.lines()[23].contains("c go on")
+
+  next = render(edit app, "c")
+  expect next.contains("Season 2, turn 0") and render(edit app, "c") == next
+}
+
+test "neither a held Enter nor a held c skips the celebration" {
+  var app = nearly_there()
+  expect render(edit app, "\r".repeat(5)).contains("Eight years pass.")
+  expect render(edit app, "ccccc").contains(cheer)
+  expect render(edit app, "\r").contains("Season 10, turn 0")
+}
+
 test "three homes aren't the goal, but five at once are" {
   (groves, is_reached) = each((3, false), (5, true))
   trees = List.filled_by(groves, at => grove(10 + 3 * at, 8 - 4 * at, 5 * (at % 2))).join([])
