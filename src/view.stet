@@ -70,6 +70,23 @@ spec fn is_fair_press(was: App, now: App, key: Key) -> Bool {
 fn press(edit app: App, key: Key) {
   claim is_fair_press(old app, app, key)
 
+  // The fates are shown only once, so the key that opens them isn't the one that closes them.
+  claim if old app.page is :years(years, _) {
+    if key is :char('c') {
+      app.page is :forest
+    } else {
+      app.page is :years(same, _) and same == years
+    }
+  } else {
+    if app.page is :years(_, _) { key is :enter }
+  }
+
+  // That's all that c does.
+  claim if key is :char('c') {
+    identical(app, App { ..old app, page: app.page })
+      and (old app.page is :years(_, _) or app.page == old app.page)
+  }
+
   match app.page {
     :forest => press_in_forest(edit app, key)
     :help(page) => {

@@ -407,6 +407,33 @@ test "neither a held Enter nor a held c skips the celebration" {
   expect render(edit app, "\r").contains("Season 10, turn 0")
 }
 
+// These pages can't be opened again.
+type Fleeting = fates | celebration
+
+fn fleeting_page(edit app: App) -> Fleeting? {
+  screen = render(edit app, "")
+  if screen.contains("years pass.") { return :fates }
+  if screen.contains(cheer) { :celebration } else { none }
+}
+
+test "no held key both opens and closes the fates or the celebration" {
+  set_time_limit(120s)
+  var start = nearly_there()
+  _ = render(edit start, each("", "?", "t", "y", "\r", "\rc"))
+  keys: List<Key> = List.filled_by(95, at => Key.char(Char(u8(32 + at))))
+    + [:enter, :escape, :tab, :backspace, :up, :down, :left, :right]
+  for key in keys {
+    var app = copy start, opened: Fleeting? = none
+    first = fleeting_page(edit app)
+    for _ in 0..5 {
+      press(edit app, key)
+      page = fleeting_page(edit app)
+      if opened is not none { expect page == opened }
+      if page != first { opened = page }
+    }
+  }
+}
+
 test "three homes aren't the goal, but five at once are" {
   (groves, is_reached) = each((3, false), (5, true))
   trees = List.filled_by(groves, at => grove(10 + 3 * at, 8 - 4 * at, 5 * (at % 2))).join([])
