@@ -15,6 +15,7 @@ None.
 9. `f` takes exactly one turn for each fruit that it moves, and no others. The roost at a season's end isn't one of its turns.
 10. `f` never makes him hop or eat, and never lets the years pass.
 11. With 16 colors or 256, no mark on the map has its background's color.
+12. No one key, however long it's held, both opens and closes the seeds' fates or the celebration.
 
 ## Other rules
 - A season is 200 turns. The three eggs hatch on turn 40, and whichever chicks are alive at the end fledge.
@@ -43,7 +44,7 @@ None.
 - `*` replaces `+` where that seed's tree would be fit next season, and at least 5 hops from every home that would be kept, if no later seed fell. A home that this very seed would save counts as kept.
 - The page of the young says whether each home would be fit next season, counting the seeds on the ground but not those inside him. A season's fledglings aren't on it until the years have passed.
 - A save from before there were homes has none, and the chicks of its earlier seasons count as having left.
-- The list of seeds' fates is shown once between seasons, so a second Enter or a quit loses it. The almanac keeps only the seeds that grew.
+- Only `c` closes the list of seeds' fates, and it does nothing anywhere else. The almanac keeps only the seeds that grew.
 - The map shows one thing on each spot, so he or the nest can hide a troop, a troop can hide another, and a seed that won't grow can hide a `+` or a `*`. A home's letter is small and underlined, and so is that of a troop in it.
 - With 16 colors or 256, leaves within his sight look different from those beyond it, and gaps with light 1 to 2, 3 to 4, 5 to 6, and 7 or more each have their own background, which the help shows. With 16, those are blue, cyan, yellow and white, and leaves are on green in sight and on black beyond it.
 - While the window is too small to show the game, only `q` works.

@@ -111,7 +111,7 @@ fn press(edit app: App, key: Key) {
       }
     }
     :years(years, scroll) => {
-      app.page = if key is :enter {
+      app.page = if key is :char('c') {
         :forest
       } else {
         :years(years, moved(scroll, key, years_page.last_scroll(app.game, years)))

@@ -57,7 +57,7 @@ test "a small window asks for more room" {
 
 test "a season can't be played away behind the request for more room" {
   var app = App.new(Game.new(1))
-  expect render(edit app, ".".repeat(90) + "\r\r", (70, 24)).contains("Enlarge the window")
+  expect render(edit app, ".".repeat(90) + "\rc", (70, 24)).contains("Enlarge the window")
   expect (app.game.forest.season, app.game.season.turn()) == (1, 0)
 }
 
@@ -66,7 +66,7 @@ type Margin = Int where -2 <= it <= 2
 data Stroke { spare_columns: Margin, spare_rows: Margin, key: u8 }
 
 test "as the window is resized, a key acts just when its page can be seen" (strokes: List<Stroke>) {
-  keys = "hjkl fe.ty?n\r".char_list()
+  keys = "hjkl fe.ty?nc\r".char_list()
   var app = App.new(Game.new(1)), seen_only = App.new(Game.new(1))
   var session = ui.Session.new((80, 24))
   for stroke in strokes.first_items(30) {
@@ -120,7 +120,7 @@ test "a good season counts its chicks" {
   player.play_season(edit app.game, :forager)
   chicks = words.chicks(app.game.season.family.brood)
   expect render(edit app, "").contains("leads {chicks} into the light!")
-  expect render(edit app, "\r\r").contains("{chicks} raised")
+  expect render(edit app, "\rc").contains("{chicks} raised")
 }
 
 test "the years show what became of each seed, and then the next season begins" {
@@ -129,7 +129,7 @@ test "the years show what became of each seed, and then the next season begins" 
   expect screen.contains(
     "fig 1       turn 30   3S 1W     0       3      withered: it needs light 3"
   )
-  expect screen_after(sow_and_wait() + "\r\r").contains("Season 2, turn 0 of 200")
+  expect screen_after(sow_and_wait() + "\rc").contains("Season 2, turn 0 of 200")
 }
 
 test "of two seeds on one spot, he's told that the second is crowded out" {
@@ -150,12 +150,12 @@ test "a long list of seeds scrolls to its end" {
 
 test "when the last tree falls, n begins a new forest" {
   var app = App.new(Game.new(1))
-  expect render(edit app, "n" + (".".repeat(80) + "\r\r").repeat(5)).contains("hornbills move on")
+  expect render(edit app, "n" + (".".repeat(80) + "\rc").repeat(5)).contains("hornbills move on")
   expect render(edit app, "n").contains("Season 1, turn 0") and app.game.forest.trees.size == 9
 }
 
 test "the almanac traces a new tree to its seed, and takes no time" {
-  keys = sow_and_wait() + "\r\rt"
+  keys = sow_and_wait() + "\rct"
   screen = screen_after(keys + "j".repeat(20))
   expect screen.contains("fig 10, 3S 4W of the nest. It has 4 more seasons.")
   expect screen.contains("fruit 2 of season 1, eaten on turn 6, dropped on turn 18.")
@@ -186,7 +186,7 @@ test "help gives the goal and the marks, and the rules of the young on its secon
 test "any keys can be held down on any page" (number: u64, presses: List<(u8, u8)>) {
   set_time_limit(120s)
   keys: List<Key> =
-    "hjkl fe.ty?né".char_list().map(char => Key.char(char)) + [:enter, :escape, :up, :down]
+    "hjkl fe.ty?ncé".char_list().map(char => Key.char(char)) + [:enter, :escape, :up, :down]
   var app = App.new(Game.new(number))
   for (key, times) in presses.first_items(30) {
     for _ in 0..=times { press(edit app, keys[Int(key) % keys.size]) }
@@ -212,7 +212,7 @@ test "a gift's seed is called a gift, and its tree begins a new line" {
   finish_season(edit app.game, 1)
   expect render(edit app, "\r").contains("laurel gift turn 32")
 
-  screen = render(edit app, "\rtj")
+  screen = render(edit app, "ctj")
   expect screen.contains("It came from a gift in season 10, eaten on turn 20, dropped on turn 32.")
   expect screen.lines().any(line => line.trim() == "Its line: laurel 101")
 }
@@ -351,13 +351,13 @@ const reached = "was reached in season 9."
 test "a fourth home is celebrated after the seeds' fates, and its season is kept for good" {
   var app = nearly_there()
   expect render(edit app, "\r").contains("Young 4 settled in fig 40")
-  expect render(edit app, "\r").contains(cheer) and render(edit app, "j f.e").contains(cheer)
+  expect render(edit app, "c").contains(cheer) and render(edit app, "j f.e").contains(cheer)
   expect render(edit app, "\r").contains("Season 10, turn 0")
   page = render(edit app, "y")
   restart(edit app)
   expect page.contains(reached) and render(edit app, "y") == page
 
-  idle_season = ".".repeat(80) + "\r\r"
+  idle_season = ".".repeat(80) + "\rc"
   var screen = render(edit app, "y{idle_season}y")
   expect screen.contains("Homes: 2 of 4") and screen.contains(reached)
   screen = render(edit app, "y" + idle_season.repeat(10))
@@ -368,20 +368,20 @@ test "a fourth home is celebrated after the seeds' fates, and its season is kept
 
 test "reaching four again brings no second celebration" {
   var app = nearly_there()
-  _ = render(edit app, "\r\r\r")
+  _ = render(edit app, "\rc\r")
   finish_season(edit app.game, 0)
-  expect render(edit app, "\r\r").contains("homes: 2 of 4")
+  expect render(edit app, "\rc").contains("homes: 2 of 4")
 
   add_trees(edit app.game, grove(50, 0, -6) + grove(60, 0, 6))
   finish_season(edit app.game, 2)
-  screen = render(edit app, "\r\r")
+  screen = render(edit app, "\rc")
   expect screen.contains("Season 12, turn 0") and screen.contains("homes: 4 of 4")
   expect render(edit app, "y").contains(reached)
 }
 
 test "a quit doesn't skip the celebration, or repeat it" {
   var app = nearly_there()
-  _ = render(edit app, each("\r", "\r\r"))
+  _ = render(edit app, each("\r", "\rc"))
   restart(edit app)
   expect render(edit app, "").contains(cheer)
   _ = render(edit app, "\r")
@@ -440,7 +440,7 @@ test "three homes aren't the goal, but five at once are" {
   homes = List.filled_by(2, at => Home { young: at + 1, tree: trees[3 * at] })
   var app = App.new(staged_game(staged_forest(trees, homes), 2))
   finish_season(edit app.game, 3)
-  expect render(edit app, "\r\r").contains(cheer) == is_reached
+  expect render(edit app, "\rc").contains(cheer) == is_reached
   expect app.game.forest.homes.size == groves
 }
 

@@ -75,7 +75,7 @@ pub fn draw(edit frame: Frame, game: Game, years: Years, scroll: Size) {
     "Feeding trees: {grown} new, {years.fallen.size} fallen of old age, {game.forest.trees.size} standing.",
     paint.strong,
   )
-  frame.put(0, 23, "enter go on   arrows scroll   q quit", paint.faint)
+  frame.put(0, 23, "c go on   arrows scroll   q quit", paint.faint)
 }
 
 pub fn draw_ending(edit frame: Frame, game: Game) {

@@ -72,14 +72,14 @@ assert os.path.exists(".local/share/figs/forest.save")
 
 # The seed falls in a gap on time, grows, and is the last tree standing.
 idle_season = "." * 80 + "\r"
-play([("", "falls in 8 turns"), (idle_season, "grew into fig 10"), ("\r", "Season 2, turn 0")])
+play([("", "falls in 8 turns"), (idle_season, "grew into fig 10"), ("\r\rc", "Season 2, turn 0")])
 
 # Closing the window loses nothing, even before the next autosave is due.
 play([("", "Season 2, turn 0"), ("...", "Season 2, turn 3")], closes_window=True)
 
 # Nor does a game that's suspended at once and never resumed.
 play([("", "Season 2, turn 3"), ("...", "Season 2, turn 6")], suspends=True)
-play([("", "Season 2, turn 6"), ((idle_season + "\r") * 5, "In 6 seasons here they raised 0 chicks")])
+play([("", "Season 2, turn 6"), ((idle_season + "c") * 5, "In 6 seasons here they raised 0 chicks")])
 
 # A whole load is picked, and another key feeds it. A restart comes back to the same turn and food.
 os.remove(".local/share/figs/forest.save")
