@@ -266,16 +266,22 @@ test "between seasons he's told who settled, moved or left, and of a gift" {
   expect render(edit app, "\r").contains("A parting gift: he begins the season with a nutmeg")
 }
 
-// Twenty young, numbered from 9001, who all lose their homes when the years pass.
-fn crowded_forest() -> App {
+// Up to twenty young, numbered up to `fledged`, who all lose their homes when the years pass.
+fn crowded_forest(count: Size = 20, fledged: Size = 9020) -> App {
   var trees = List<forest.Tree>(), homes = List<Home>()
-  for at in 0..20 {
+  for at in 0..count {
     (north, east) = (8 - at / 4 * 4, -8 + at % 4 * 5 + at / 4 % 2)
     trees += grove(10 + 3 * at, north, east, nutmeg_until: 9)
-    homes.push(Home { young: 9001 + at, tree: trees[3 * at] })
+    homes.push(Home { young: fledged - count + 1 + at, tree: trees[3 * at] })
   }
 
-  App.new(staged_game(staged_forest(trees, homes), 9020))
+  App.new(staged_game(staged_forest(trees, homes), fledged))
+}
+
+test "five homes aren't 5 of 4" {
+  var app = crowded_forest(5, fledged: 21)
+  expect render(edit app, "").lines()[5].trim_end().ends_with("homes: 5")
+  expect render(edit app, "y").contains("Homes: 5. Left for good: 16.")
 }
 
 test "much news of the young scrolls, and every seed can still be seen" {
