@@ -284,6 +284,14 @@ test "five homes aren't 5 of 4" {
   expect render(edit app, "y").contains("Homes: 5. Left for good: 16.")
 }
 
+test "each page gives any number of homes, and the goal only until it's passed" {
+  count = each(1..=20)  // With none, this forest would have no trees.
+  var app = crowded_forest(count)
+  shown = ["1 of 4", "2 of 4", "3 of 4", "4 of 4"].get(count - 1) else "{count}"
+  expect render(edit app, "").lines()[5].trim_end().ends_with("homes: {shown}")
+  expect render(edit app, "y").contains("Homes: {shown}. Left for good: {9020 - count}.")
+}
+
 test "much news of the young scrolls, and every seed can still be seen" {
   var app = crowded_forest()
   _ = render(edit app, "ll  ee")
