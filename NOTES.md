@@ -40,7 +40,7 @@ None.
 - When the years pass, after trees have grown and fallen, a young keeps its home if that tree is still fit. Those that lost theirs, and the new fledglings, then choose in order of number. Each takes a fit tree that's at least 5 hops from every home: the one with the most seasons left, then the lowest number. One that finds none leaves for good.
 - A young eats 2 fruits of each of its tree's crops at once, including one that hangs on turn 0, and its seeds fall beyond the forest. Monkeys never eat in a home, but may pass through or sleep there. He picks there as anywhere.
 - If a chick has just fledged, and some kind has no tree after the years pass, he begins the season with a gift in his throat: one fruit of the missing kind that's worth least. It's fruit 1 of that season, and a tree that grows from it begins a new line. There's no gift if no tree stands.
-- The goal is four young with homes at once. The first time, a celebration follows the seeds' fates, and the season that had just ended is kept for good. The celebration waits for Enter, even after a restart, and is never shown again. Play goes on, and there can be more than four homes.
+- The goal is four young with homes at once. The first time, a celebration follows the seeds' fates, and the season that had just ended is kept for good. The celebration waits for Enter, even after a restart, and is never shown again. Play goes on, and there can be more than four homes. The panel and the page of the young then give just the count, with no "of 4".
 - `*` replaces `+` where that seed's tree would be fit next season, and at least 5 hops from every home that would be kept, if no later seed fell. A home that this very seed would save counts as kept.
 - The page of the young says whether each home would be fit next season, counting the seeds on the ground but not those inside him. A season's fledglings aren't on it until the years have passed.
 - A save from before there were homes has none, and the chicks of its earlier seasons count as having left.

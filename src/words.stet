@@ -13,7 +13,10 @@ pub fn turns(count: Int) -> Text { count.with_noun("turn", "turns") }
 
 pub fn chicks(count: Int) -> Text { count.with_noun("chick", "chicks") }
 
-pub fn homes(game: Game) -> Text { "{game.forest.homes.size} of {young.goal}" }
+pub fn homes(game: Game) -> Text {
+  count = game.forest.homes.size
+  if count > young.goal { "{count}" } else { "{count} of {young.goal}" }
+}
 
 pub fn goal(game: Game) -> Text {
   season = game.goal_season else return "The goal is four young with homes at once."
