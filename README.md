@@ -31,7 +31,7 @@ Older saves still load, but once this version has saved a game, an older one may
 ## What's proved
 A key does at most one thing to the game. It makes one move, picks or passes a load, lets the years pass after a season has ended, ends the goal's celebration, or replaces a forest that has no trees left.
 
-Only Enter opens the list of seeds' fates, only `c` closes it, and `c` does nothing else.
+Of the keys that reach a page, only Enter opens the list of seeds' fates, only `c` closes it, and `c` does nothing else.
 
 A move is a hop, a pick, a pass through the slit, a meal or a wait. Each keeps these rules, which are written out in src/rules.stet:
 - A move is refused just when it can't be made, and then the game doesn't change. Only a hop moves him, and by one spot.
@@ -76,6 +76,6 @@ The proofs are about calls that finish, so they don't rule out a panic. After on
 When a save is read, it's refused if its checksum is wrong, or if it breaks a rule about the game's state, as when a fruit is in two places or a home isn't fit.
 
 ## What's only tested
-What the other keys do and on which pages, that no held key both opens and closes the celebration, that only `q` works in a window that's too small, and all that's shown on the screen, including the map's colors on a terminal with 16 or 256, a load's news and its count of fruits, the `+` and `*` forecasts, whether a home would still be fit, the counts of chicks raised and young gone, and when the celebration appears. His strength, what he learns, the rest of what the monkeys do, how gaps open and close, the first forest and that it has no young or goal yet, the food and eggs that a season starts with, how long a tree lives, when fruit ripens and rots and how much there is, and tracing a tree's ancestors beyond its own seed.
+Which keys reach a page, what the rest of them do there, that no held key both opens and closes the celebration, that only `q` works in a window that's too small, and all that's shown on the screen, including the map's colors on a terminal with 16 or 256, a load's news and its count of fruits, the `+` and `*` forecasts, whether a home would still be fit, the counts of chicks raised and young gone, and when the celebration appears. His strength, what he learns, the rest of what the monkeys do, how gaps open and close, the first forest and that it has no young or goal yet, the food and eggs that a season starts with, how long a tree lives, when fruit ripens and rots and how much there is, and tracing a tree's ancestors beyond its own seed.
 
 So is the rest of saving: which variable chooses the folder, that the game is read from the file that it was saved in, handed to the screen as it was, and saved within a second of each move and before Ctrl-Z, that a save that's lost or damaged during play is written again on the way out and before Ctrl-Z, that a failure is reported, that a crash or a power cut leaves a whole save, that the checksum notices damage, that two copies can't share a folder, and that older saves still load.
