@@ -18,39 +18,43 @@ None.
 12. No one key, however long it's held, both opens and closes the seeds' fates or the celebration.
 
 ## Other rules
-- A season is 200 turns. The three eggs hatch on turn 40, and whichever chicks are alive at the end fledge.
+These are the ones that neither SPEC.md nor README.md gives.
+
+### A season
+- A season is 200 turns. The three eggs hatch on turn 40, and whichever chicks are alive at the end fledge. It ends early if no egg or chick is left.
 - The nest starts with 80 food and holds 200. The mother eats 1 a turn, and each hatched chick 1 more. She refuses a fruit that wouldn't fit, and it stays in his throat.
-- Every 10 turns in a row without food cost one egg or chick. The season ends when none is left.
 - His throat holds 8 fruits, and any that are left at the end of a season are lost.
-- His strength starts at 60, which is its most, and drops by 1 a turn. A meal adds twice the fruit's food. He can eat when he's full, just to sow.
-- When a season ends he roosts where he is, and any seed that's still inside him falls there on its usual turn.
-- With no strength he rests for a turn before each hop. A seed that's due on that turn falls where he rests, and if the season ends on it, he never makes the hop. He never dies.
-- The turn on which he eats is the first of its seed's 12.
-- An action that can't be done takes no turn.
-- `f` does what space would, again and again, until that can't be done. So he stops at a fruit that wouldn't fit in the nest, even if a smaller one lies under it, and doesn't wait for room. The season's end stops him, but no other news does. If he can't move even one fruit, it says what space would.
-- One line of news counts a load's fruits. Whatever else happened in those turns is told after it. If that needs more than four lines, it's all shown, and covers the foot of the map until he next tries a move, even one that's refused.
+- His strength starts at 60, which is its most, and drops by 1 a turn. A meal adds twice the fruit's food. He can eat when he's full, just to sow. With no strength he rests for a turn before each hop, but he never dies.
+- The turn on which he eats is the first of its seed's 12. A seed that's due while he rests before a hop falls where he rests.
+- `f` does what space would, again and again, until that can't be done. So he stops at a fruit that wouldn't fit in the nest, even if a smaller one lies under it, and doesn't wait for room. The season's end stops him, but no other news does. One line counts the fruits, or says what space would if he can't move any, and whatever else happened is told after it. News that needs more than four lines is all shown, and covers the foot of the map until he next tries a move, even one that's refused.
+
+### Trees and monkeys
 - A tree ripens on the same turns in every season. A fig bears 9 fruits that hang for 25 turns, a laurel 8 for 30, and a nutmeg 5 for 40.
 - He sees fruit up to 4 hops away, and monkeys anywhere. Once he has learned a tree's timing, he never forgets it.
 - There's a troop of monkeys for every 4 trees. Each goes for the nearest ripe tree that it can reach, that isn't a home and that no other troop is after, at two hops to his three. It eats a fruit a turn, and naps for 14 turns after every 6. In a shared tree he picks first.
 - A spot under leaves has no light. In a gap, light is the number of open spots in the 3 by 3 square around it.
 - Crowding is 3 for a feeding tree on the spot, plus 2 for each one hop away and 1 for each two hops away.
-- Seeds are judged in the order that they fell, against the forest as it stood that season. Earlier seedlings crowd later ones, but don't shade them.
+- Seeds are judged in the order that they fell, against the forest as it stood that season. Earlier seedlings crowd later ones, but don't shade them. The list of trees keeps only the seeds that grew.
 - A sown tree bears for 5 seasons, and each of the 9 first trees for 1 to 5. A tree that falls leaves a gap. Between seasons, gaps also close from their edges, and storms open new ones.
-- Fledglings are numbered in each forest, from young 1. A standing tree is fit if it was sown, and trees of both other kinds, sown or not, stand within 4 hops of it.
-- When the years pass, after trees have grown and fallen, a young keeps its home if that tree is still fit. Those that lost theirs, and the new fledglings, then choose in order of number. Each takes a fit tree that's at least 5 hops from every home: the one with the most seasons left, then the lowest number. One that finds none leaves for good.
-- A young eats 2 fruits of each of its tree's crops at once, including one that hangs on turn 0, and its seeds fall beyond the forest. Monkeys never eat in a home, but may pass through or sleep there. He picks there as anywhere.
-- If a chick has just fledged, and some kind has no tree after the years pass, he begins the season with a gift in his throat: one fruit of the missing kind that's worth least. It's fruit 1 of that season, and a tree that grows from it begins a new line. There's no gift if no tree stands.
-- The goal is four young with homes at once. The first time, a celebration follows the seeds' fates, and the season that had just ended is kept for good. The celebration waits for Enter, even after a restart, and is never shown again. Play goes on, and there can be more than four homes. The panel and the page of the young then give just the count, with no "of 4".
-- `*` replaces `+` where that seed's tree would be fit next season, and at least 5 hops from every home that would be kept, if no later seed fell. A home that this very seed would save counts as kept.
+- A bad season costs only its chicks, and the game goes on for as long as one feeding tree stands. When the last has fallen, `n` replaces the game with the forest of the next number, asks nothing and keeps nothing. After the largest number comes forest 0.
+
+### The young
+- Fledglings are numbered in each forest, from young 1. They choose their homes after trees have grown and fallen. The best tree is the one with the most seasons left, then the lowest number. The two other kinds that make it fit needn't have been sown.
+- A young eats its 2 fruits of each crop at once, including a crop that hangs on turn 0, and their seeds fall beyond the forest. Monkeys may pass through a home or sleep there. He picks there as anywhere.
+- A tree that grows from a gift begins a new line.
+- When the goal is first reached, a celebration follows the seeds' fates, and the season that had just ended is kept as the goal's. The celebration waits for Enter, even after a restart, and is never shown again. Play goes on, and with more than four homes the panel and the page of the young give just the count, with no "of 4".
 - The page of the young says whether each home would be fit next season, counting the seeds on the ground but not those inside him. A season's fledglings aren't on it until the years have passed.
-- A save from before there were homes has none, and the chicks of its earlier seasons count as having left.
-- Only `c` closes the list of seeds' fates, and it does nothing anywhere else. The almanac keeps only the seeds that grew.
+
+### The screen
+- A larger window shows the same 80 by 24 screen in its middle. In a smaller one, only `q` works.
+- A game in which no move has been made opens on the help.
 - The map shows one thing on each spot, so he or the nest can hide a troop, a troop can hide another, and a seed that won't grow can hide a `+` or a `*`. A home's letter is small and underlined, and so is that of a troop in it.
+- `*` replaces `+` where that seed's tree would be fit next season, and at least 5 hops from every home that would be kept, if no later seed fell. A home that this very seed would save counts as kept.
 - With 16 colors or 256, leaves within his sight look different from those beyond it, and gaps with light 1 to 2, 3 to 4, 5 to 6, and 7 or more each have their own background, which the help shows. With 16, those are blue, cyan, yellow and white, and leaves are on green in sight and on black beyond it.
-- While the window is too small to show the game, only `q` works.
-- The game is saved within a second of its start and of each move, before Ctrl-Z suspends it, and on the way out, even partway through a season.
-- On the way out, and before Ctrl-Z suspends it, the game is written again if its save is missing or no longer reads as a game. A save that still can't be read then counts as a failure.
-- If it can't be saved, play goes on under a warning, and `q` gives up the unsaved moves with an error, without asking first.
-- A save that's copied into the folder during play is replaced by the next move's save. If it can be read, and came after the last move was saved, quitting leaves it alone.
+
+### Saving
+- The game is saved within a second of its start and of each move, over whatever is in the file. Before Ctrl-Z suspends it, and on the way out, it's written if it has changed, or if its save is missing or no longer reads as a game. So quitting leaves alone a readable save that was copied in after the last move's.
+- If the game can't be saved, or can't be read once it has been written again, play goes on under a warning, and `q` gives up the unsaved moves with an error, without asking first.
 - A game stays with its folder, even if that's moved during play. A folder that's deleted during play isn't made again. The folder may be a link, but `forest.save` inside it may not.
-- A bad season costs only its chicks, and the game goes on for as long as one feeding tree stands. When the last has fallen, `n` replaces the game with a new forest, asks nothing and keeps nothing. `--forest` never replaces a saved game, and is refused if that's in another forest.
+- `--forest` never replaces a saved game, and is refused if that's in another forest. Anything but a number from 0 to 18446744073709551615 is refused with exit status 2, before a folder is made.
+- A save from before there were homes has none, and the chicks of its earlier seasons count as having left.
