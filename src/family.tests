@@ -1,3 +1,5 @@
+pub fn staged_family(food: Food, brood: Brood = 3) -> Family { Family { food, brood } }
+
 test "the chicks eat once they've hatched" {
   var nest = Family.new()
   nest.live_through(39)
@@ -17,7 +19,3 @@ test "ten turns without food cost a chick, and a meal starts the count again" {
   for _ in 0..100 { nest.live_through(50) }
   expect nest.brood == 0
 }
-
-pub fn well_fed(brood: Brood) -> Family { Family { food: 100, brood } }
-
-pub fn with_food(food: Food) -> Family { Family { food } }

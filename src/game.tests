@@ -1,12 +1,9 @@
 import ./family
+import ./forest { old_tree, place, staged_forest }
 import ./grid { Spot, nest }
 import ./hornbill { Fruit }
 import ./player
 import ./species { Species }
-
-fn Game.wait_out_season(edit self) {
-  while not @season.is_over() { _ = @act(:wait) }
-}
 
 // A game at the start of a season in this forest, where he knows every tree.
 pub fn staged_game(take forest: Forest, fledged_earlier: Size = 0) -> Game {
@@ -14,23 +11,42 @@ pub fn staged_game(take forest: Forest, fledged_earlier: Size = 0) -> Game {
   Game { number: 1, forest, season: Season.new(forest, learned), fledged_earlier }
 }
 
-pub fn finish_season(edit game: Game, brood: family.Brood) {
-  season.wait_out(edit game.season, game.forest, brood)
+// A game on this turn, where he's on `spot` with these fruits, and a brood of three has this food.
+pub fn game_on_turn(
+  turn: Size,
+  spot: Spot,
+  throat: [Species],
+  food: family.Food,
+  take forest: Forest = staged_forest([old_tree(2, :fig, place(0, 1))]),
+) -> Game {
+  var game = staged_game(forest, forest.homes.size)
+  season.wait_well_fed(edit game.season, game.forest, until: turn)
+  season.set_bird_and_food(edit game.season, spot, throat, food)
+  game
+}
+
+// He waits out the season, and it ends with this many chicks. The years don't pass.
+pub fn end_season_with_brood(edit game: Game, brood: family.Brood) {
+  season.wait_well_fed(edit game.season, game.forest, season.length, brood)
 }
 
 pub fn add_trees(edit game: Game, trees: [forest.Tree]) { forest.plant(edit game.forest, trees) }
 
 // Ends the season with this many chicks, and lets the years pass.
 pub fn fledge(edit game: Game, brood: family.Brood) {
-  finish_season(edit game, brood)
+  end_season_with_brood(edit game, brood)
   _ = game.pass_years()
+}
+
+fn wait_until_brood_starves(edit game: Game) {
+  while not game.season.is_over() { _ = game.act(:wait) }
 }
 
 test "a forest that nobody sows is gone in five seasons" (number: u64) {
   var game = Game.new(number)
   while not game.is_lost() {
     expect game.forest.season <= 5
-    game.wait_out_season()
+    wait_until_brood_starves(edit game)
     expect game.pass_years().fates.is_empty()
   }
 
@@ -39,7 +55,7 @@ test "a forest that nobody sows is gone in five seasons" (number: u64) {
 
 test "he remembers the trees from one season to the next" {
   var game = Game.new(1)
-  game.wait_out_season()
+  wait_until_brood_starves(edit game)
   learned = game.season.learned
   _ = game.pass_years()
   expect not learned.is_empty() and game.season.learned.has_all(learned)
@@ -154,20 +170,7 @@ test "a new season teaches him only the trees that he sees in fruit" (number: u6
   }
 }
 
-// A game on this turn, among these trees. See `season.stage` for the rest.
-pub fn game_on_turn(
-  turn: Size,
-  spot: Spot,
-  throat: [Species],
-  food: family.Food,
-  take trees: Forest = forest.staged_forest([forest.old_tree(2, :fig, forest.place(0, 1))]),
-) -> Game {
-  var game = staged_game(trees, trees.homes.size)
-  season.stage(edit game.season, game.forest, turn, spot, throat, food)
-  game
-}
-
-const fig_spot = forest.place(0, 1)
+const fig_spot = place(0, 1)
 
 test "a load ends when the fruit rots" {
   var game = game_on_turn(22, fig_spot, [], 100)
@@ -176,8 +179,8 @@ test "a load ends when the fruit rots" {
 }
 
 test "a load ends when he and the monkeys have stripped the tree" {
-  trees = List.filled_by(4, at => forest.old_tree(2 + at, :fig, forest.place(0, 1 + at)))
-  var game = game_on_turn(14, forest.place(0, 4), [], 100, forest.staged_forest(trees))
+  trees = List.filled_by(4, at => old_tree(2 + at, :fig, place(0, 1 + at)))
+  var game = game_on_turn(14, place(0, 4), [], 100, staged_forest(trees))
   _ = game.move_load(:pick)
   expect (game.season.turn(), game.season.bird.throat.size) == (19, 5)
   expect game.season.troops[0].eaten == 4

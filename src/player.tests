@@ -104,3 +104,20 @@ pub fn choose(game: Game, habit: Habit) -> Action {
 pub fn play_season(edit game: Game, habit: Habit) {
   while not game.season.is_over() { _ = game.act(choose(game, habit)) }
 }
+
+// A new game after a gardener has played this many whole seasons, and then this many moves, which
+// may run on into later seasons.
+pub fn game_after(number: u64, seasons: Size, moves: Size) -> Game {
+  var game = Game.new(number)
+  for _ in 0..seasons {
+    play_season(edit game, :gardener)
+    _ = game.pass_years()
+  }
+
+  for _ in 0..moves {
+    if game.season.is_over() { _ = game.pass_years() }
+    _ = game.act(choose(game, :gardener))
+  }
+
+  game
+}

@@ -4,20 +4,8 @@ import ./forest { old_tree, place, staged_forest }
 import ./game { fledge, staged_game }
 import ./player
 
-// Returns a game that's partway through its third season.
-fn game_under_way(number: u64) -> Game {
-  var game = Game.new(number)
-  for _ in 0..2 {
-    player.play_season(edit game, :gardener)
-    _ = game.pass_years()
-  }
-
-  for _ in 0..55 { _ = game.act(player.choose(game, :gardener)) }
-  game
-}
-
 test "a saved game plays on just as the original does" (number: u64) {
-  var game = game_under_way(number)
+  var game = player.game_after(number, seasons: 2, moves: 55)
   var restored = decode(encode(game)) else panic("it can't be read back")
   expect restored == game
 
@@ -27,7 +15,7 @@ test "a saved game plays on just as the original does" (number: u64) {
 }
 
 test "a save that's cut short or has a changed byte is refused" {
-  contents = encode(game_under_way(1))
+  contents = encode(player.game_after(1, seasons: 2, moves: 55))
   for at in 0..contents.size {
     var changed = copy contents
     changed[at] ^= 1

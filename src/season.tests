@@ -1,7 +1,24 @@
 import ./canopy { Canopy }
+import ./family { Brood, Food, staged_family }
 import ./forest { sown_tree, staged_forest }
 import ./species { Species }
 import ./young { Home }
+
+// He waits until this turn, while a brood of this size is fed by hand. With no brood, the season
+// ends at once.
+pub fn wait_well_fed(edit season: Season, forest: Forest, until: Size, brood: Brood = 3) {
+  while season.turn() < until and not season.is_over() {
+    season.family = staged_family(100, brood)
+    if brood > 0 { _ = season.act(forest, :wait) }
+  }
+}
+
+// Puts him on `spot` with these fruits, and gives a brood of three this food. It takes no turn.
+pub fn set_bird_and_food(edit season: Season, spot: Spot, throat: [Species], food: Food) {
+  season.bird.spot = spot
+  for species in throat { season.bird.pick(species, 1) }
+  season.family = staged_family(food)
+}
 
 const fig_spot = Spot { x: 10, y: 8 }
 const laurel_spot = Spot { x: 3, y: 8 }
@@ -109,19 +126,11 @@ test "the trees keep their timing while he roosts" {
   expect season.turn() == 91 and season.fruit_at(Spot { x: 0, y: 0 }) == 9
 }
 
-// Lets the turns go by, with the family fed by hand.
-fn Season.wait_until(edit self, turn: Size) {
-  while @turn() < turn {
-    @family.feed(100 - @family.food)
-    @repeat(1, :wait)
-  }
-}
-
 test "on the last turn, a meal's seed still falls, but a weak hop isn't made" {
   var season = start()
   season.repeat(1, :hop(:east))
   season.repeat(1, :pick)
-  season.wait_until(199)
+  wait_well_fed(edit season, two_trees(), until: 199)
   var eater = copy season
   eater.repeat(1, :eat)
   expect eater.bird.dropped.map(seed => (seed.spot, seed.fell_on)) == [(fig_spot, 211)]
@@ -145,14 +154,14 @@ test "each species bears its own crop, for its own time" {
 }
 
 // A forest with one tree, which is beside the nest and is young 1's home.
-fn one_home(species: Species, ripens_on: Size) -> Forest {
+fn forest_of_one_home(species: Species, ripens_on: Size) -> Forest {
   tree = Tree { ..sown_tree(2, species, fig_spot), ripens_on }
   staged_forest([tree], [Home { young: 1, tree }])
 }
 
 test "a young eats 2 of each crop at once, and monkeys take none of the rest" {
   (species, crop) = each((Species.fig, 7), (Species.laurel, 6), (Species.nutmeg, 3))
-  forest = one_home(species, each(0, 10, species.cycle - 1))
+  forest = forest_of_one_home(species, each(0, 10, species.cycle - 1))
   var season = Season.new(forest, Set())
   season.troops = [Troop { spot: each(fig_spot, Spot { x: 11, y: 8 }) }]
   for turn in 0..200 {
@@ -164,36 +173,9 @@ test "a young eats 2 of each crop at once, and monkeys take none of the rest" {
 }
 
 test "he picks in a home as anywhere" {
-  forest = one_home(:fig, 0)
+  forest = forest_of_one_home(:fig, 0)
   var season = Season.new(forest, Set())
   _ = season.act(forest, :hop(:east))
   for _ in 0..7 { _ = season.act(forest, :pick) }
   expect season.act(forest, :pick) fails :no_fruit
-}
-
-// He waits out the season, and this many chicks fledge.
-pub fn wait_out(edit season: Season, forest: Forest, brood: family.Brood) {
-  while not season.is_over() {
-    season.family = family.well_fed(brood)
-    if brood > 0 { _ = season.act(forest, :wait) }
-  }
-}
-
-// He waits until `turn`, and is then on `spot` with these fruits, while three young have this food.
-pub fn stage(
-  edit season: Season,
-  forest: Forest,
-  turn: Size,
-  spot: Spot,
-  throat: [Species],
-  food: family.Food,
-) {
-  while season.turn() < turn {
-    season.family = family.well_fed(3)
-    _ = season.act(forest, :wait)
-  }
-
-  season.bird.spot = spot
-  for species in throat { season.bird.pick(species, 1) }
-  season.family = family.with_food(food)
 }

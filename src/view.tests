@@ -3,7 +3,7 @@ import colors { ColorSupport }
 import extra/tui { Color, Style }
 import ./app { Page }
 import ./forest { old_tree, place, staged_forest }
-import ./game { Game, add_trees, finish_season, fledge, game_on_turn, staged_game }
+import ./game { Game, add_trees, end_season_with_brood, fledge, game_on_turn, staged_game }
 import ./grid { Spot }
 import ./map { Cell }
 import ./player
@@ -209,7 +209,7 @@ test "a gift's seed is called a gift, and its tree begins a new line" {
   expect render(edit app, "").contains("next out: laurel +14")
   while app.game.season.turn() < 20 { app.act(player.head_for(app.game.season.bird.spot, seedbed)) }
   _ = render(edit app, "e")
-  finish_season(edit app.game, 1)
+  end_season_with_brood(edit app.game, 1)
   expect render(edit app, "\r").contains("laurel gift turn 32")
 
   screen = render(edit app, "ctj")
@@ -254,7 +254,7 @@ test "between seasons he's told who settled, moved or left, and of a gift" {
   (failing, far) = (grove(10, 5, -5, nutmeg_until: 9), grove(20, -5, 5) + grove(30, -5, -5))
   var app =
     App.new(staged_game(staged_forest(failing + far, [Home { young: 4, tree: failing[0] }]), 6))
-  finish_season(edit app.game, 2)
+  end_season_with_brood(edit app.game, 2)
   screen = render(edit app, "\r")
   expect screen.contains("Young 4 moved to fig 20, 5S 5E.")
   expect screen.contains("Young 7 settled in fig 30, 5S 5W.")
@@ -262,7 +262,7 @@ test "between seasons he's told who settled, moved or left, and of a gift" {
   expect screen.contains("He dropped no seeds.") and not screen.contains("gift")
 
   app = App.new(staged_game(staged_forest(failing)))
-  finish_season(edit app.game, 1)
+  end_season_with_brood(edit app.game, 1)
   expect render(edit app, "\r").contains("A parting gift: he begins the season with a nutmeg")
 }
 
@@ -295,7 +295,7 @@ test "each page gives any number of homes, and the goal only until it's passed" 
 test "much news of the young scrolls, and every seed can still be seen" {
   var app = crowded_forest()
   _ = render(edit app, "ll  ee")
-  finish_season(edit app.game, 3)
+  end_season_with_brood(edit app.game, 3)
   var seen = render(edit app, "\r")
   expect seen.contains("↓ 11 more") and not seen.contains("withered")
   for _ in 0..12 { seen += render(edit app, "j") }
@@ -353,7 +353,7 @@ fn nearly_there() -> App {
   trees = grove(10, 6, -6) + grove(20, 6, 6) + grove(30, -6, -6, 10) + grove(40, -6, 6, 10)
   homes = List.filled_by(3, at => Home { young: at + 1, tree: trees[3 * at] })
   var app = App.new(staged_game(staged_forest(trees, homes), 3))
-  finish_season(edit app.game, 1)
+  end_season_with_brood(edit app.game, 1)
   app
 }
 
@@ -383,11 +383,11 @@ test "a fourth home is celebrated after the seeds' fates, and its season is kept
 test "reaching four again brings no second celebration" {
   var app = nearly_there()
   _ = render(edit app, "\rc\r")
-  finish_season(edit app.game, 0)
+  end_season_with_brood(edit app.game, 0)
   expect render(edit app, "\rc").contains("homes: 2 of 4")
 
   add_trees(edit app.game, grove(50, 0, -6) + grove(60, 0, 6))
-  finish_season(edit app.game, 2)
+  end_season_with_brood(edit app.game, 2)
   screen = render(edit app, "\rc")
   expect screen.contains("Season 12, turn 0") and screen.contains("homes: 4 of 4")
   expect render(edit app, "y").contains(reached)
@@ -453,7 +453,7 @@ test "three homes aren't the goal, but five at once are" {
   trees = List.filled_by(groves, at => grove(10 + 3 * at, 8 - 4 * at, 5 * (at % 2))).join([])
   homes = List.filled_by(2, at => Home { young: at + 1, tree: trees[3 * at] })
   var app = App.new(staged_game(staged_forest(trees, homes), 2))
-  finish_season(edit app.game, 3)
+  end_season_with_brood(edit app.game, 3)
   expect render(edit app, "\rc").contains(cheer) == is_reached
   expect app.game.forest.homes.size == groves
 }
@@ -615,22 +615,12 @@ fn is_bare(game: Game, spot: Spot) -> Bool {
 // Enough moves to reach a second season, which may have homes.
 type Moves = Int where 0 <= it <= 300
 
-fn game_after(number: u64, moves: Moves) -> Game {
-  var game = Game.new(number)
-  for _ in 0..moves {
-    if game.season.is_over() { _ = game.pass_years() }
-    _ = game.act(player.choose(game, :gardener))
-  }
-
-  game
-}
-
 test "with 16 colors or 256, every mark shows, and no two kinds of ground look alike" (
   number: u64,
   moves: Moves,
 ) {
   set_time_limit(120s)
-  game = game_after(number, moves)
+  game = player.game_after(number, seasons: 0, moves: moves)
   palette = each(ColorSupport.ansi16, ColorSupport.ansi256)
   for page in [Page.forest, Page.almanac(0), Page.help(0)] {
     for cell in cells_of(App { game, page }, palette).join([]) {
