@@ -1,4 +1,16 @@
-import ./hornbill { Fruit }
+import ./staging { old_tree, place, seed_at }
+
+// A forest in season 9. Tree 1 has fallen, and new trees are numbered from 101.
+pub fn staged_forest(
+  take trees: List<Tree>,
+  take homes: List<Home> = [],
+  gaps: [Spot] = [],
+) -> Forest {
+  fallen: List<Tree> = [old_tree(1, :fig, place(1, 0), 1)]
+  Forest { canopy: Canopy.with_gaps(gaps), trees, fallen, season: 9, last_id: 100, homes }
+}
+
+pub fn plant(edit forest: Forest, trees: [Tree]) { forest.trees.extend(trees) }
 
 test "a tree ripens on a steady cycle" {
   tree = Tree { id: 1, species: :fig, spot: nest, ripens_on: 40, last_season: 1 }
@@ -24,15 +36,6 @@ test "a new forest has scattered trees under leaves, and a ripe fig near the nes
 // A forest with one gap, five spots square, from (0, 0) to (4, 4).
 fn clearing() -> Forest {
   Forest.without_trees(Canopy.with_gaps(grid.all_spots().filter(spot => spot.x < 5 and spot.y < 5)))
-}
-
-pub fn seed_at(species: Species, x: grid.Column, y: grid.Row) -> Seed {
-  Seed {
-    fruit: Fruit { number: 1, species, tree: 1 },
-    eaten_on: 0,
-    fell_on: 12,
-    spot: Spot { x, y },
-  }
 }
 
 // Returns which of the seeds grow in the clearing.
@@ -99,29 +102,3 @@ test "a sown tree may ripen on any turn of its cycle" {
 
   expect turns == Set.of(List.filled_by(50, turn => turn))
 }
-
-// The rest of this file sets up forests for other modules' tests.
-
-// Gives a place in hops from the nest.
-pub fn place(north: Int, east: Int) -> Spot { Spot { x: nest.x + east, y: nest.y - north } }
-
-pub fn old_tree(id: TreeId, species: Species, spot: Spot, last_season: Size = 20) -> Tree {
-  Tree { id, species, spot, ripens_on: 0, last_season }
-}
-
-pub fn sown_tree(id: TreeId, species: Species, spot: Spot, last_season: Size = 20) -> Tree {
-  origin: Origin = :sown(1, seed_at(species, spot.x, spot.y))
-  Tree { ..old_tree(id, species, spot, last_season), origin }
-}
-
-// A forest in season 9. Tree 1 has fallen, and new trees are numbered from 101.
-pub fn staged_forest(
-  take trees: List<Tree>,
-  take homes: List<Home> = [],
-  gaps: [Spot] = [],
-) -> Forest {
-  fallen: List<Tree> = [old_tree(1, :fig, place(1, 0), 1)]
-  Forest { canopy: Canopy.with_gaps(gaps), trees, fallen, season: 9, last_id: 100, homes }
-}
-
-pub fn plant(edit forest: Forest, trees: [Tree]) { forest.trees.extend(trees) }

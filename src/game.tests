@@ -1,9 +1,10 @@
 import ./family
-import ./forest { old_tree, place, staged_forest }
+import ./forest { staged_forest }
 import ./grid { Spot, nest }
 import ./hornbill { Fruit }
 import ./player
 import ./species { Species }
+import ./staging { forest_of_one_fig, old_tree, place, wait_until_brood_starves }
 
 // A game at the start of a season in this forest, where he knows every tree.
 pub fn staged_game(take forest: Forest, fledged_earlier: Size = 0) -> Game {
@@ -17,7 +18,7 @@ pub fn game_on_turn(
   spot: Spot,
   throat: [Species],
   food: family.Food,
-  take forest: Forest = staged_forest([old_tree(2, :fig, place(0, 1))]),
+  take forest: Forest = forest_of_one_fig(),
 ) -> Game {
   var game = staged_game(forest, forest.homes.size)
   season.wait_well_fed(edit game.season, game.forest, until: turn)
@@ -31,16 +32,6 @@ pub fn end_season_with_brood(edit game: Game, brood: family.Brood) {
 }
 
 pub fn add_trees(edit game: Game, trees: [forest.Tree]) { forest.plant(edit game.forest, trees) }
-
-// Ends the season with this many chicks, and lets the years pass.
-pub fn fledge(edit game: Game, brood: family.Brood) {
-  end_season_with_brood(edit game, brood)
-  _ = game.pass_years()
-}
-
-fn wait_until_brood_starves(edit game: Game) {
-  while not game.season.is_over() { _ = game.act(:wait) }
-}
 
 test "a forest that nobody sows is gone in five seasons" (number: u64) {
   var game = Game.new(number)

@@ -5,8 +5,8 @@ import sockets { FakeSignals }
 import system { FakeDisk, FakeEnv, FakeLog, FakeStdin, FakeStdout }
 import tasks
 import unix { FakeTerminal }
-import ./forest { place }
 import ./map
+import ./staging { place }
 
 with Env = FakeEnv { vars: Map(), arguments: ["--folder", "home", "--forest", "1"] },
   Fs, Disk, FileInfo, FileControl = FakeDisk.new(),

@@ -1,10 +1,11 @@
 import random
-import ./forest { old_tree, place, sown_tree, staged_forest }
+import ./forest { staged_forest }
 import ./game { staged_game }
 import ./hornbill { Seed }
 import ./player
 import ./season { Action }
 import ./species { Species }
+import ./staging { old_tree, place, sown_tree }
 import ./young { Home }
 
 fn marked_spots(game: Game, mark: u8) -> Set<Spot> {

@@ -1,12 +1,15 @@
 import sim
 import system { FakeDisk }
-import ./forest { old_tree, place, staged_forest }
-import ./game { fledge, staged_game }
+import ./game { staged_game }
 import ./player
+import ./staging { fledge, forest_of_one_fig }
+
+// The game as it comes back from its saved bytes.
+pub fn reloaded(game: Game) -> Game { decode(encode(game)) else panic("it can't be read back") }
 
 test "a saved game plays on just as the original does" (number: u64) {
   var game = player.game_after(number, seasons: 2, moves: 55)
-  var restored = decode(encode(game)) else panic("it can't be read back")
+  var restored = reloaded(game)
   expect restored == game
 
   player.play_season(edit game, :gardener)
@@ -74,9 +77,7 @@ test "an older save resumes with no homes, and its chicks have left" {
 }
 
 test "a gift is still just one fruit after a restart" {
-  var game = staged_game(staged_forest([old_tree(2, :fig, place(0, 1))]))
+  var game = staged_game(forest_of_one_fig())
   fledge(edit game, 1)
   expect reloaded(game) == game and reloaded(game).season.bird.throat.size == 1
 }
-
-pub fn reloaded(game: Game) -> Game { decode(encode(game)) else panic("it can't be read back") }

@@ -1,7 +1,8 @@
 import ./canopy { Canopy }
 import ./family { Brood, Food, staged_family }
-import ./forest { sown_tree, staged_forest }
+import ./forest { staged_forest }
 import ./species { Species }
+import ./staging { sown_tree }
 import ./young { Home }
 
 // He waits until this turn, while a brood of this size is fed by hand. With no brood, the season

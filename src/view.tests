@@ -2,14 +2,18 @@
 import colors { ColorSupport }
 import extra/tui { Color, Style }
 import ./app { Page }
-import ./forest { old_tree, place, staged_forest }
-import ./game { Game, add_trees, end_season_with_brood, fledge, game_on_turn, staged_game }
+import ./forest { staged_forest }
+import ./game { Game, add_trees, end_season_with_brood, game_on_turn, staged_game }
 import ./grid { Spot }
 import ./map { Cell }
 import ./player
 import ./save
 import ./species { Species }
-import ./young { Home, grove }
+import ./staging {
+  fledge, forest_of_one_fig, game_near_the_goal, game_with_failing_homes, game_with_one_home, grove,
+  old_tree, place, sown_tree,
+}
+import ./young { Home }
 
 fn render(edit app: App, keys: Str, size: (Int, Int) = (80, 24)) -> Text {
   var session = ui.Session.new(size)
@@ -199,7 +203,7 @@ test "the nest can be seen while he's at it" {
 }
 
 test "a gift's seed is called a gift, and its tree begins a new line" {
-  var game = staged_game(staged_forest([old_tree(2, :fig, place(0, 1))]))
+  var game = staged_game(forest_of_one_fig())
   fledge(edit game, 1)
   seedbed = grid.all_spots()
       .filter(spot => game.forest.prospect(:laurel, spot) is :suitable)
@@ -217,16 +221,9 @@ test "a gift's seed is called a gift, and its tree begins a new line" {
   expect screen.lines().any(line => line.trim() == "Its line: laurel 101")
 }
 
-// Young 4 lives in fig 10, which is three hops north of the nest.
-fn one_home(ripens_on: Size = 0) -> App {
-  var trees = grove(10, 3, 0)
-  trees[0].ripens_on = ripens_on
-  App.new(staged_game(staged_forest(trees, [Home { young: 4, tree: trees[0] }]), 6))
-}
-
 test "the season's screen counts the homes, and marks each without hiding its fruit or timing" {
   expect screen_after("").contains("homes: 0 of 4")
-  var ripe = one_home(), unripe = one_home(12)
+  var ripe = App.new(game_with_one_home()), unripe = App.new(game_with_one_home(12))
   expect render(edit ripe, "").contains("homes: 1 of 4")
   expect render(edit ripe, "").contains("N●5f●7L●8")
   expect render(edit ripe, "jj").contains("N●?f●?L●?")
@@ -235,13 +232,13 @@ test "the season's screen counts the homes, and marks each without hiding its fr
 
 test "a home is still marked while monkeys sleep in it" {
   trees = grove(10, 3, 0)
-  lair = forest.sown_tree(20, :fig, place(5, 0))
+  lair = sown_tree(20, :fig, place(5, 0))
   var app = App.new(staged_game(staged_forest(trees + [lair], [Home { young: 1, tree: lair }]), 1))
   expect render(edit app, "").contains("z●?")
 }
 
 test "the almanac names a home's young, and gives its smaller crop" {
-  var app = one_home()
+  var app = App.new(game_with_one_home())
   screen = render(edit app, "t")
   expect screen.contains("Home of young 4, who eats 2 fruits of each crop and leaves 7.")
   expect screen.contains("It bears 7 fruits")
@@ -266,34 +263,22 @@ test "between seasons he's told who settled, moved or left, and of a gift" {
   expect render(edit app, "\r").contains("A parting gift: he begins the season with a nutmeg")
 }
 
-// Up to twenty young, numbered up to `fledged`, who all lose their homes when the years pass.
-fn crowded_forest(count: Size = 20, fledged: Size = 9020) -> App {
-  var trees = List<forest.Tree>(), homes = List<Home>()
-  for at in 0..count {
-    (north, east) = (8 - at / 4 * 4, -8 + at % 4 * 5 + at / 4 % 2)
-    trees += grove(10 + 3 * at, north, east, nutmeg_until: 9)
-    homes.push(Home { young: fledged - count + 1 + at, tree: trees[3 * at] })
-  }
-
-  App.new(staged_game(staged_forest(trees, homes), fledged))
-}
-
 test "five homes aren't 5 of 4" {
-  var app = crowded_forest(5, fledged: 21)
+  var app = App.new(game_with_failing_homes(5, fledged: 21))
   expect render(edit app, "").lines()[5].trim_end().ends_with("homes: 5")
   expect render(edit app, "y").contains("Homes: 5. Left for good: 16.")
 }
 
 test "each page gives any number of homes, and the goal only until it's passed" {
   count = each(1..=20)  // With none, this forest would have no trees.
-  var app = crowded_forest(count)
+  var app = App.new(game_with_failing_homes(count))
   shown = ["1 of 4", "2 of 4", "3 of 4", "4 of 4"].get(count - 1) else "{count}"
   expect render(edit app, "").lines()[5].trim_end().ends_with("homes: {shown}")
   expect render(edit app, "y").contains("Homes: {shown}. Left for good: {9020 - count}.")
 }
 
 test "much news of the young scrolls, and every seed can still be seen" {
-  var app = crowded_forest()
+  var app = App.new(game_with_failing_homes())
   _ = render(edit app, "ll  ee")
   end_season_with_brood(edit app.game, 3)
   var seen = render(edit app, "\r")
@@ -340,21 +325,11 @@ test "a seed saves a home on the page of the young once it's on the ground" {
 }
 
 test "a long page of the young scrolls to its end" {
-  var app = crowded_forest()
+  var app = App.new(game_with_failing_homes())
   expect render(edit app, "y").contains("↓ 4 more")
   screen = render(edit app, "j".repeat(9))
   expect screen.contains("young 9020") and not screen.contains("↓")
   expect render(edit app, "k").contains("↓ 1 more")
-}
-
-// Season 9 has just ended with one chick, and three young have homes. Two of the four groves fail
-// after season 10.
-fn nearly_there() -> App {
-  trees = grove(10, 6, -6) + grove(20, 6, 6) + grove(30, -6, -6, 10) + grove(40, -6, 6, 10)
-  homes = List.filled_by(3, at => Home { young: at + 1, tree: trees[3 * at] })
-  var app = App.new(staged_game(staged_forest(trees, homes), 3))
-  end_season_with_brood(edit app.game, 1)
-  app
 }
 
 fn restart(edit app: App) { app = App.new(save.reloaded(app.game)) }
@@ -363,7 +338,7 @@ const cheer = "FOUR YOUNG HAVE HOMES"
 const reached = "was reached in season 9."
 
 test "a fourth home is celebrated after the seeds' fates, and its season is kept for good" {
-  var app = nearly_there()
+  var app = App.new(game_near_the_goal())
   expect render(edit app, "\r").contains("Young 4 settled in fig 40")
   expect render(edit app, "c").contains(cheer) and render(edit app, "j f.e").contains(cheer)
   expect render(edit app, "\r").contains("Season 10, turn 0")
@@ -381,7 +356,7 @@ test "a fourth home is celebrated after the seeds' fates, and its season is kept
 }
 
 test "reaching four again brings no second celebration" {
-  var app = nearly_there()
+  var app = App.new(game_near_the_goal())
   _ = render(edit app, "\rc\r")
   end_season_with_brood(edit app.game, 0)
   expect render(edit app, "\rc").contains("homes: 2 of 4")
@@ -394,7 +369,7 @@ test "reaching four again brings no second celebration" {
 }
 
 test "a quit doesn't skip the celebration, or repeat it" {
-  var app = nearly_there()
+  var app = App.new(game_near_the_goal())
   _ = render(edit app, each("\r", "\rc"))
   restart(edit app)
   expect render(edit app, "").contains(cheer)
@@ -415,7 +390,7 @@ test "the seeds' fates stay up through any Enters, until c" {
 }
 
 test "neither a held Enter nor a held c skips the celebration" {
-  var app = nearly_there()
+  var app = App.new(game_near_the_goal())
   expect render(edit app, "\r".repeat(5)).contains("Eight years pass.")
   expect render(edit app, "ccccc").contains(cheer)
   expect render(edit app, "\r").contains("Season 10, turn 0")
@@ -432,7 +407,7 @@ fn fleeting_page(edit app: App) -> Fleeting? {
 
 test "no held key both opens and closes the fates or the celebration" {
   set_time_limit(120s)
-  var start = nearly_there()
+  var start = App.new(game_near_the_goal())
   _ = render(edit start, each("", "?", "t", "y", "\r", "\rc"))
   keys: List<Key> = List.filled_by(95, at => Key.char(Char(u8(32 + at))))
     + [:enter, :escape, :tab, :backspace, :up, :down, :left, :right]
@@ -484,7 +459,7 @@ test "f fills his throat in a tree, and empties it at the nest" {
 }
 
 test "f strips a home of what its young has left" {
-  tree = forest.Tree { ..forest.sown_tree(10, :nutmeg, place(3, 0)), ripens_on: 60 }
+  tree = forest.Tree { ..sown_tree(10, :nutmeg, place(3, 0)), ripens_on: 60 }
   trees = [tree, old_tree(11, :fig, place(3, 1)), old_tree(12, :laurel, place(3, -1))]
   home = staged_forest(trees, [Home { young: 1, tree }])
   var app = App.new(game_on_turn(60, tree.spot, [:fig, :fig], 100, home))

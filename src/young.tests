@@ -1,10 +1,11 @@
 import random
 import ./family { Brood }
-import ./forest { old_tree, place, sown_tree, staged_forest }
-import ./game { Game, fledge, staged_game }
+import ./forest { staged_forest }
+import ./game { Game, staged_game }
 import ./grid
 import ./hornbill { Fruit }
 import ./player
+import ./staging { fledge, forest_of_one_fig, grove, old_tree, place, seed_at, sown_tree }
 
 test "a home is a sown tree with both other kinds within 4 hops" {
   (fig, nutmeg) = (sown_tree(10, :fig, place(0, 5)), old_tree(3, :nutmeg, place(0, 9)))
@@ -35,15 +36,6 @@ test "the young choose the most seasons left, then the lowest number, 5 hops apa
     == [:settled(Home { young: 4, tree: west }), :settled(Home { young: 5, tree: east }), :left(6)]
 }
 
-// A sown fig, with an old laurel to its east and an old nutmeg to its west.
-pub fn grove(id: Size, north: Int, east: Int, nutmeg_until: Size = 20) -> List<Tree> {
-  [
-    sown_tree(id, :fig, place(north, east)),
-    old_tree(id + 1, :laurel, place(north, east + 1)),
-    old_tree(id + 2, :nutmeg, place(north, east - 1), nutmeg_until),
-  ]
-}
-
 test "a young that loses its home chooses before the new fledglings" {
   (failing, far) = (grove(10, 5, -5, nutmeg_until: 9), grove(20, -5, 5))
   var game = staged_game(staged_forest(failing + far, [Home { young: 4, tree: failing[0] }]), 6)
@@ -58,7 +50,7 @@ test "a tree that grows in the same years saves a home" {
   seedbed = place(1, -5)
   gaps = grid.all_spots().filter(spot => spot.hops_to(seedbed) <= 2)
   var woods = staged_forest(failing + far, [home], gaps), rng = random.new(1)
-  _ = woods.pass_years([forest.seed_at(:nutmeg, seedbed.x, seedbed.y)], edit rng)
+  _ = woods.pass_years([seed_at(:nutmeg, seedbed.x, seedbed.y)], edit rng)
   expect woods.settle(6, 7) == [:settled(Home { young: 7, tree: far[0] })]
   expect woods.homes[0] == home
 }
@@ -129,7 +121,7 @@ test "fledglings leave one fruit, of the poorest kind that has no tree" {
 }
 
 test "a gift is fruit 1, comes out after his picks, and is lost if he keeps it" {
-  var game = staged_game(staged_forest([old_tree(2, :fig, place(0, 1))]))
+  var game = staged_game(forest_of_one_fig())
   fledge(edit game, 1)
   var keeper = copy game
   _ = game.act(:hop(:east))
