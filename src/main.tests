@@ -5,7 +5,7 @@ import sockets { FakeSignals }
 import system { FakeDisk, FakeEnv, FakeLog, FakeStdin, FakeStdout }
 import tasks
 import unix { FakeTerminal }
-import ./map
+import ./screen_helpers { cells_at, cells_in, chosen_key, frame_shown, render }
 import ./staging { place }
 
 with Env = FakeEnv { vars: Map(), arguments: ["--folder", "home", "--forest", "1"] },
@@ -71,14 +71,9 @@ test "a chosen forest comes back, even if no move was made in it" {
 
 // Returns what was typed, and the game that those keys leave on the screen in a new forest 1.
 fn play(choices: [u8]) -> (Text, Game) {
-  keys = "hjkl fe.ty?\r".char_list()
-  typed = choices.first_items(20).map(choice => "{keys[Int(choice) % keys.size]}").join("")
-  var app = App { game: Game.new(1), page: :help(0) }, session = ui.Session.new((80, 24))
-  session.send_keys(typed)
-  _ = session.render((edit provider) => with ui.View = edit provider {
-    view.show(edit app, :ansi256)
-  })
-
+  typed = choices.first_items(20).map(choice => chosen_key(choice).1).join("")
+  var app = App { game: Game.new(1), page: :help(0) }
+  _ = render(edit app, typed)
   (typed, app.game)
 }
 
@@ -403,15 +398,15 @@ test "a terminal with 16 colors shows how far he sees, and how bright each gap i
     () => main(),
     () => {
       _ = tasks.sleep(1s)
-      map.cells_shown(Stdout.out)
+      cells_in(frame_shown(Stdout.out))
     },
   )
 
   // Four gaps with light 2, 3, 6 and 7, then leaves that are in sight and leaves that aren't.
   spots = [place(-6, -7), place(0, 2), place(-2, 0), place(-3, 0), place(4, 0), place(5, 0)]
-  cells = spots.map(spot => map.cells_at(screen, spot)[1])
+  cells = spots.map(spot => cells_at(screen, spot)[1])
   expect Set.of(cells.map(cell => cell.style.background)[..5]).size == 5
   expect cells[4].style != cells[5].style and cells.all(cell => cell.is_visible())
-  expect cells[4].style == map.cells_at(screen, place(1, 0))[1].style
-  expect cells[5].style == map.cells_at(screen, place(8, 0))[1].style
+  expect cells[4].style == cells_at(screen, place(1, 0))[1].style
+  expect cells[5].style == cells_at(screen, place(8, 0))[1].style
 }

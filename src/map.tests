@@ -140,22 +140,3 @@ test "a seed that would save a home is too close to it for a *" {
   expect mark_at_seedbed(open_forest(trees), :nutmeg) == "*"
   expect mark_at_seedbed(open_forest(trees, [Home { young: 1, tree }]), :nutmeg) == "+"
 }
-
-// What a terminal shows in one column of a row.
-pub data Cell { char: Char, style: Style }
-
-// The rows of an 80 by 24 terminal that has been sent this output.
-pub fn cells_shown(output: [u8]) -> List<List<Cell>> {
-  var pane = tui.Pane.new(80, 24, 0)
-  _ = pane.push(output)
-  pane.frame(0).runs().map(row => {
-    row.flat_map(run => run.text.char_list().map(char => Cell { char, style: run.style }))
-  })
-}
-
-pub fn cells_at(screen: [List<Cell>], spot: Spot) -> List<Cell> {
-  copy screen[spot.y + 1][spot.x * 3..spot.x * 3 + 3]
-}
-
-// A style's `usual` color isn't its `usual` background.
-pub fn Cell.is_visible(self) -> Bool { @style.color is :usual or @style.color != @style.background }

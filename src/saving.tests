@@ -1,14 +1,10 @@
 // These tests run whole copies of the program on a simulated machine.
-import extra/tui
 import server/scenarios { HostProcess, becomes_true, start_command }
 import ./main
+import ./screen_helpers { frame_shown }
 
 fn shows(copy_of_game: HostProcess, text: Str) -> Bool {
-  becomes_true(1s, () => {
-    var pane = tui.Pane.new(80, 24, 0)
-    _ = pane.push(copy_of_game.terminal_output().bytes)
-    pane.frame(0).text().contains(text)
-  })
+  becomes_true(1s, () => frame_shown(copy_of_game.terminal_output().bytes).text().contains(text))
 }
 
 fn start() -> HostProcess {

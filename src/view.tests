@@ -1,37 +1,20 @@
-// A Session runs the view with no terminal.
 import colors { ColorSupport }
 import extra/tui { Color, Style }
 import ./app { Page }
 import ./forest { staged_forest }
 import ./game { Game, add_trees, end_season_with_brood, game_on_turn, staged_game }
 import ./grid { Spot }
-import ./map { Cell }
 import ./player
-import ./save
+import ./screen_helpers {
+  Cell, cells_at, chosen_key, next_frame, render, render_cells, restart, screen_after, sow_and_wait,
+  to_fig, to_nest,
+}
 import ./species { Species }
 import ./staging {
   fledge, forest_of_one_fig, game_near_the_goal, game_with_failing_homes, game_with_one_home, grove,
   old_tree, place, sown_tree,
 }
 import ./young { Home }
-
-fn render(edit app: App, keys: Str, size: (Int, Int) = (80, 24)) -> Text {
-  var session = ui.Session.new(size)
-  session.send_keys(keys)
-  session
-    .render((edit provider) => with ui.View = edit provider { show(edit app, :ansi256) })
-    .text()
-}
-
-// Returns the text on the screen after these keys are typed in forest 1.
-fn screen_after(keys: Str) -> Text {
-  var app = App.new(Game.new(1))
-  render(edit app, keys)
-}
-
-// In forest 1, these keys lead from the nest to the first fig, and back.
-const to_fig = "jjjh"
-const to_nest = "lkkk"
 
 test "the map shows a ripe tree nearby, and keeps the far ones a mystery" {
   screen = screen_after("")
@@ -70,15 +53,12 @@ type Margin = Int where -2 <= it <= 2
 data Stroke { spare_columns: Margin, spare_rows: Margin, key: u8 }
 
 test "as the window is resized, a key acts just when its page can be seen" (strokes: List<Stroke>) {
-  keys = "hjkl fe.ty?nc\r".char_list()
   var app = App.new(Game.new(1)), seen_only = App.new(Game.new(1))
   var session = ui.Session.new((80, 24))
   for stroke in strokes.first_items(30) {
-    key = "{keys[Int(stroke.key) % keys.size]}"
+    (_, key) = chosen_key(stroke.key)
     session.resize((80 + stroke.spare_columns, 24 + stroke.spare_rows))
-    session.send_keys(key)
-    screen =
-      session.render((edit provider) => with ui.View = edit provider { show(edit app, :ansi256) })
+    screen = next_frame(edit session, edit app, key)
     if screen.text().contains("q quit") { _ = render(edit seen_only, key) }
     expect app == seen_only
   }
@@ -86,8 +66,7 @@ test "as the window is resized, a key acts just when its page can be seen" (stro
 
 test "q quits in a window of any size" {
   var app = App.new(Game.new(1)), session = ui.Session.new((each(1, 79, 80), each(1, 23, 24)))
-  session.send_keys("q")
-  _ = session.render((edit provider) => with ui.View = edit provider { show(edit app, :ansi256) })
+  _ = next_frame(edit session, edit app, "q")
   expect session.has_quit()
 }
 
@@ -110,9 +89,6 @@ test "good spots are marked while he carries a seed, and a seedling crowds its o
   expect sown.contains("A fig seed falls where it has light and room to grow.")
   expect sown.contains("light 6 and crowding 3. Nothing would grow.")
 }
-
-// These keys sow one fig in a gap and another under leaves, and then let the brood starve.
-fn sow_and_wait() -> Text { "{to_fig}  ehhh{".".repeat(8)}elll{".".repeat(80)}" }
 
 test "a season's result stays up until Enter" {
   screen = screen_after(sow_and_wait() + " jje")
@@ -189,11 +165,10 @@ test "help gives the goal and the marks, and the rules of the young on its secon
 
 test "any keys can be held down on any page" (number: u64, presses: List<(u8, u8)>) {
   set_time_limit(120s)
-  keys: List<Key> =
-    "hjkl fe.ty?ncé".char_list().map(char => Key.char(char)) + [:enter, :escape, :up, :down]
   var app = App.new(Game.new(number))
-  for (key, times) in presses.first_items(30) {
-    for _ in 0..=times { press(edit app, keys[Int(key) % keys.size]) }
+  for (choice, times) in presses.first_items(30) {
+    (key, _) = chosen_key(choice)
+    for _ in 0..=times { press(edit app, key) }
     expect render(edit app, "").contains("q quit")
   }
 }
@@ -331,8 +306,6 @@ test "a long page of the young scrolls to its end" {
   expect screen.contains("young 9020") and not screen.contains("↓")
   expect render(edit app, "k").contains("↓ 1 more")
 }
-
-fn restart(edit app: App) { app = App.new(save.reloaded(app.game)) }
 
 const cheer = "FOUR YOUNG HAVE HOMES"
 const reached = "was reached in season 9."
@@ -556,14 +529,6 @@ test "the line of keys and the help mention f, and lose no other key" {
   expect help.contains("e: eat   .: wait") and help.contains("nothing moves until you do.")
 }
 
-// The screen as it's sent to a terminal with these colors.
-fn cells_of(take app: App, palette: ColorSupport) -> List<List<Cell>> {
-  var session = ui.Session.new((80, 24)), display = tui.Display.new(tui.Modes { palette })
-  frame =
-    session.render((edit provider) => with ui.View = edit provider { show(edit app, palette) })
-  map.cells_shown(display.draw(frame))
-}
-
 // The Linux console shows a bright background as the ordinary one.
 fn dulled(background: Color) -> Color {
   :numbered(number) = background else return background
@@ -598,16 +563,16 @@ test "with 16 colors or 256, every mark shows, and no two kinds of ground look a
   game = player.game_after(number, seasons: 0, moves: moves)
   palette = each(ColorSupport.ansi16, ColorSupport.ansi256)
   for page in [Page.forest, Page.almanac(0), Page.help(0)] {
-    for cell in cells_of(App { game, page }, palette).join([]) {
+    for cell in render_cells(App { game, page }, palette).join([]) {
       as_dulled = Style { ..cell.style, background: dulled(cell.style.background) }
       expect cell.is_visible() and Cell { ..cell, style: as_dulled }.is_visible()
     }
   }
 
   // A gap is told by its background, since a seed, a + or a * can take the place of its dot.
-  screen = cells_of(App.new(game), palette)
+  screen = render_cells(App.new(game), palette)
   looks = Set.of(grid.all_spots().filter(spot => is_bare(game, spot)).map(spot => {
-    style = map.cells_at(screen, spot)[0].style
+    style = cells_at(screen, spot)[0].style
     (ground_at(game, spot), style.color, dulled(style.background))
   }))
 
@@ -623,12 +588,12 @@ test "with 16 colors or 256, every mark shows, and no two kinds of ground look a
 test "the help shows each step of light as the map does" {
   palette = each(ColorSupport.ansi16, ColorSupport.ansi256)
   game = Game.new(7)
-  screen = cells_of(App.new(game), palette)
+  screen = render_cells(App.new(game), palette)
   gaps = [place(-6, -7), place(0, 2), place(-2, 0), place(-3, 0)]
   expect gaps.map(spot => game.forest.canopy.light(spot)) == [2, 3, 6, 7]
 
   (steps, help) =
-    (gaps.map(spot => map.cells_at(screen, spot)), cells_of(App { game, page: :help(0) }, palette))
+    (gaps.map(spot => cells_at(screen, spot)), render_cells(App { game, page: :help(0) }, palette))
   expect help[18][2..14] == steps.join([])
   expect screen_after("?").lines()[18].contains(" .  .  .  .  gaps, dark to bright")
 
