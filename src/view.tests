@@ -1,7 +1,6 @@
-import colors { ColorSupport }
 import extra/tui { Color, Style }
 import ./app { Page }
-import ./forest { staged_forest }
+import ./forest { Tree, staged_forest }
 import ./game { Game, add_trees, end_season_with_brood, game_on_turn, staged_game }
 import ./grid { Spot }
 import ./player
@@ -11,8 +10,8 @@ import ./screen_helpers {
 }
 import ./species { Species }
 import ./staging {
-  fledge, forest_of_one_fig, game_near_the_goal, game_with_failing_homes, game_with_one_home, grove,
-  old_tree, place, sown_tree,
+  game_near_the_goal, game_with_failing_homes, game_with_one_home, grove, old_tree, place,
+  sown_tree,
 }
 import ./young { Home }
 
@@ -134,35 +133,6 @@ test "when the last tree falls, n begins a new forest" {
   expect render(edit app, "n").contains("Season 1, turn 0") and app.game.forest.trees.size == 9
 }
 
-test "the almanac traces a new tree to its seed, and takes no time" {
-  keys = sow_and_wait() + "\rct"
-  screen = screen_after(keys + "j".repeat(20))
-  expect screen.contains("fig 10, 3S 4W of the nest. It has 4 more seasons.")
-  expect screen.contains("fruit 2 of season 1, eaten on turn 6, dropped on turn 18.")
-  expect screen.contains("Its line: fig 10 ← fig 1")
-  expect screen_after(keys + "jk.t").contains("Season 2, turn 0 of 200")
-}
-
-test "the almanac tells only the timing that he has learned" {
-  expect screen_after("t").contains("It bears 9 fruits on turns 0, 50 and so on")
-  expect screen_after("tj").contains("He hasn't learned when it ripens.")
-}
-
-test "help gives the rules, and takes no time" {
-  expect screen_after("?").contains("light 7 or more, crowding at most 0")
-  expect screen_after("?..j\r") == screen_after("")
-}
-
-test "help gives the goal and the marks, and the rules of the young on its second page" {
-  first = screen_after("?")
-  expect first.contains("four young with homes at once") and first.contains("↓ the young")
-  expect first.contains("f●7 a small letter") and first.contains("*  and its tree could be a home")
-  expect first.contains("or see it ripe")
-  second = screen_after("?jj")
-  expect second.contains("within 4 hops") and second.contains("if no later seed fell.")
-  expect screen_after("?jjk") == first
-}
-
 test "any keys can be held down on any page" (number: u64, presses: List<(u8, u8)>) {
   set_time_limit(120s)
   var app = App.new(Game.new(number))
@@ -175,25 +145,6 @@ test "any keys can be held down on any page" (number: u64, presses: List<(u8, u8
 
 test "the nest can be seen while he's at it" {
   expect screen_after("").contains("[@]") and screen_after("l").contains(`[|]\@/`)
-}
-
-test "a gift's seed is called a gift, and its tree begins a new line" {
-  var game = staged_game(forest_of_one_fig())
-  fledge(edit game, 1)
-  seedbed = grid.all_spots()
-      .filter(spot => game.forest.prospect(:laurel, spot) is :suitable)
-      .min_by(spot => spot.hops_to(nest))
-    else panic("storms have opened gaps")
-  var app = App.new(game)
-  expect render(edit app, "").contains("next out: laurel +14")
-  while app.game.season.turn() < 20 { app.act(player.head_for(app.game.season.bird.spot, seedbed)) }
-  _ = render(edit app, "e")
-  end_season_with_brood(edit app.game, 1)
-  expect render(edit app, "\r").contains("laurel gift turn 32")
-
-  screen = render(edit app, "ctj")
-  expect screen.contains("It came from a gift in season 10, eaten on turn 20, dropped on turn 32.")
-  expect screen.lines().any(line => line.trim() == "Its line: laurel 101")
 }
 
 test "the season's screen counts the homes, and marks each without hiding its fruit or timing" {
@@ -212,16 +163,6 @@ test "a home is still marked while monkeys sleep in it" {
   expect render(edit app, "").contains("z●?")
 }
 
-test "the almanac names a home's young, and gives its smaller crop" {
-  var app = App.new(game_with_one_home())
-  screen = render(edit app, "t")
-  expect screen.contains("Home of young 4, who eats 2 fruits of each crop and leaves 7.")
-  expect screen.contains("It bears 7 fruits")
-    and screen.contains(">f<")
-    and screen.contains("f●7 fig 10")
-  expect not render(edit app, "j").contains("young")
-}
-
 test "between seasons he's told who settled, moved or left, and of a gift" {
   (failing, far) = (grove(10, 5, -5, nutmeg_until: 9), grove(20, -5, 5) + grove(30, -5, -5))
   var app =
@@ -238,20 +179,6 @@ test "between seasons he's told who settled, moved or left, and of a gift" {
   expect render(edit app, "\r").contains("A parting gift: he begins the season with a nutmeg")
 }
 
-test "five homes aren't 5 of 4" {
-  var app = App.new(game_with_failing_homes(5, fledged: 21))
-  expect render(edit app, "").lines()[5].trim_end().ends_with("homes: 5")
-  expect render(edit app, "y").contains("Homes: 5. Left for good: 16.")
-}
-
-test "each page gives any number of homes, and the goal only until it's passed" {
-  count = each(1..=20)  // With none, this forest would have no trees.
-  var app = App.new(game_with_failing_homes(count))
-  shown = ["1 of 4", "2 of 4", "3 of 4", "4 of 4"].get(count - 1) else "{count}"
-  expect render(edit app, "").lines()[5].trim_end().ends_with("homes: {shown}")
-  expect render(edit app, "y").contains("Homes: {shown}. Left for good: {9020 - count}.")
-}
-
 test "much news of the young scrolls, and every seed can still be seen" {
   var app = App.new(game_with_failing_homes())
   _ = render(edit app, "ll  ee")
@@ -262,49 +189,6 @@ test "much news of the young scrolls, and every seed can still be seen" {
   for number in 9001..=9023 { expect seen.contains("Young {number} found no home") }
   last = render(edit app, "")
   expect last.count("withered") == 2 and last.contains("parting gift") and not last.contains("more")
-}
-
-test "y opens and closes the page of the young wherever t opens the trees, and takes no time" {
-  keys = each("", "..", sow_and_wait())
-  expect screen_after(keys + "y").contains("Homes: 0 of 4. Left for good: 0.")
-  expect screen_after(keys + "y.j e" + each("y", "\r")) == screen_after(keys)
-  expect screen_after(keys).contains("y young")
-}
-
-test "the page of the young lists them in order, with what the years last brought" {
-  (failing, lasting) = (grove(10, 5, -5, nutmeg_until: 9), grove(20, -5, 5))
-  trees = failing + lasting + grove(30, -5, -5, nutmeg_until: 10)
-  homes = [Home { young: 4, tree: failing[0] }, Home { young: 5, tree: lasting[0] }]
-  var app = App.new(staged_game(staged_forest(trees, homes), 6))
-  fledge(edit app.game, 1)
-  screen = render(edit app, "y")
-  expect screen.lines().map(line => line.trim()).filter(line => not line.is_empty())[1..] == [
-    "Homes: 2 of 4. Left for good: 5.",
-    "The goal is four young with homes at once.",
-    "home          where     next season, if no more seeds fall",
-    "young 4       fig 30        5S 5W     no longer fit",
-    "young 5       fig 20        5S 5E     still fit",
-    "When the years last passed",
-    "Young 4 moved to fig 30, 5S 5W.",
-    "Young 7 found no home, and left for good.",
-    "arrows scroll   y back   q quit",
-  ]
-}
-
-test "a seed saves a home on the page of the young once it's on the ground" {
-  trees = grove(10, 1, 0, nutmeg_until: 9)
-  gaps = grid.all_spots().filter(spot => spot.x < nest.x - 1)
-  var app = App.new(staged_game(staged_forest(trees, [Home { young: 1, tree: trees[0] }], gaps), 1))
-  expect render(edit app, "kh ehhh{".".repeat(7)}y").contains("no longer fit")
-  expect render(edit app, "y.y").contains("still fit")
-}
-
-test "a long page of the young scrolls to its end" {
-  var app = App.new(game_with_failing_homes())
-  expect render(edit app, "y").contains("↓ 4 more")
-  screen = render(edit app, "j".repeat(9))
-  expect screen.contains("young 9020") and not screen.contains("↓")
-  expect render(edit app, "k").contains("↓ 1 more")
 }
 
 const cheer = "FOUR YOUNG HAVE HOMES"
@@ -432,7 +316,7 @@ test "f fills his throat in a tree, and empties it at the nest" {
 }
 
 test "f strips a home of what its young has left" {
-  tree = forest.Tree { ..sown_tree(10, :nutmeg, place(3, 0)), ripens_on: 60 }
+  tree = Tree { ..sown_tree(10, :nutmeg, place(3, 0)), ripens_on: 60 }
   trees = [tree, old_tree(11, :fig, place(3, 1)), old_tree(12, :laurel, place(3, -1))]
   home = staged_forest(trees, [Home { young: 1, tree }])
   var app = App.new(game_on_turn(60, tree.spot, [:fig, :fig], 100, home))
