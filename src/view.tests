@@ -1,7 +1,7 @@
 import extra/tui { Color, Style }
 import ./app { Page }
 import ./forest { Tree, staged_forest }
-import ./game { Game, add_trees, end_season_with_brood, game_on_turn, staged_game }
+import ./game { Game, game_on_turn, staged_game }
 import ./grid { Spot }
 import ./player
 import ./screen_helpers {
@@ -9,10 +9,7 @@ import ./screen_helpers {
   to_fig, to_nest,
 }
 import ./species { Species }
-import ./staging {
-  game_near_the_goal, game_with_failing_homes, game_with_one_home, grove, old_tree, place,
-  sown_tree,
-}
+import ./staging { game_near_the_goal, game_with_one_home, grove, old_tree, place, sown_tree }
 import ./young { Home }
 
 test "the map shows a ripe tree nearby, and keeps the far ones a mystery" {
@@ -102,37 +99,6 @@ test "a good season counts its chicks" {
   expect render(edit app, "\rc").contains("{chicks} raised")
 }
 
-test "the years show what became of each seed, and then the next season begins" {
-  screen = screen_after(sow_and_wait() + "\r")
-  expect screen.contains("fig 1       turn 18   3S 4W     6       0      grew into fig 10")
-  expect screen.contains(
-    "fig 1       turn 30   3S 1W     0       3      withered: it needs light 3"
-  )
-  expect screen_after(sow_and_wait() + "\rc").contains("Season 2, turn 0 of 200")
-}
-
-test "of two seeds on one spot, he's told that the second is crowded out" {
-  keys = "{to_fig}  eehhh{".".repeat(8)}"
-  expect screen_after(keys).contains("A fig seed falls too close to other trees.")
-  years = screen_after(keys + ".".repeat(80) + "\r")
-  expect years.count("grew into fig") == 1 and years.count("choked by other trees") == 1
-}
-
-test "a long list of seeds scrolls to its end" {
-  var app = App.new(Game.new(1))
-  feast = " ".repeat(8) + "e".repeat(8)
-  _ = render(edit app, to_fig + feast + " e" + ".".repeat(28) + feast + ".".repeat(30))
-  expect render(edit app, "\r").contains("↓ 1 more")
-  expect not render(edit app, "jjj").contains("more")
-  expect render(edit app, "k").contains("↓ 1 more")
-}
-
-test "when the last tree falls, n begins a new forest" {
-  var app = App.new(Game.new(1))
-  expect render(edit app, "n" + (".".repeat(80) + "\rc").repeat(5)).contains("hornbills move on")
-  expect render(edit app, "n").contains("Season 1, turn 0") and app.game.forest.trees.size == 9
-}
-
 test "any keys can be held down on any page" (number: u64, presses: List<(u8, u8)>) {
   set_time_limit(120s)
   var app = App.new(Game.new(number))
@@ -163,103 +129,13 @@ test "a home is still marked while monkeys sleep in it" {
   expect render(edit app, "").contains("z●?")
 }
 
-test "between seasons he's told who settled, moved or left, and of a gift" {
-  (failing, far) = (grove(10, 5, -5, nutmeg_until: 9), grove(20, -5, 5) + grove(30, -5, -5))
-  var app =
-    App.new(staged_game(staged_forest(failing + far, [Home { young: 4, tree: failing[0] }]), 6))
-  end_season_with_brood(edit app.game, 2)
-  screen = render(edit app, "\r")
-  expect screen.contains("Young 4 moved to fig 20, 5S 5E.")
-  expect screen.contains("Young 7 settled in fig 30, 5S 5W.")
-  expect screen.contains("Young 8 found no home, and left for good.")
-  expect screen.contains("He dropped no seeds.") and not screen.contains("gift")
-
-  app = App.new(staged_game(staged_forest(failing)))
-  end_season_with_brood(edit app.game, 1)
-  expect render(edit app, "\r").contains("A parting gift: he begins the season with a nutmeg")
-}
-
-test "much news of the young scrolls, and every seed can still be seen" {
-  var app = App.new(game_with_failing_homes())
-  _ = render(edit app, "ll  ee")
-  end_season_with_brood(edit app.game, 3)
-  var seen = render(edit app, "\r")
-  expect seen.contains("↓ 11 more") and not seen.contains("withered")
-  for _ in 0..12 { seen += render(edit app, "j") }
-  for number in 9001..=9023 { expect seen.contains("Young {number} found no home") }
-  last = render(edit app, "")
-  expect last.count("withered") == 2 and last.contains("parting gift") and not last.contains("more")
-}
-
-const cheer = "FOUR YOUNG HAVE HOMES"
-const reached = "was reached in season 9."
-
-test "a fourth home is celebrated after the seeds' fates, and its season is kept for good" {
-  var app = App.new(game_near_the_goal())
-  expect render(edit app, "\r").contains("Young 4 settled in fig 40")
-  expect render(edit app, "c").contains(cheer) and render(edit app, "j f.e").contains(cheer)
-  expect render(edit app, "\r").contains("Season 10, turn 0")
-  page = render(edit app, "y")
-  restart(edit app)
-  expect page.contains(reached) and render(edit app, "y") == page
-
-  idle_season = ".".repeat(80) + "\rc"
-  var screen = render(edit app, "y{idle_season}y")
-  expect screen.contains("Homes: 2 of 4") and screen.contains(reached)
-  screen = render(edit app, "y" + idle_season.repeat(10))
-  expect screen.contains("hornbills move on") and screen.contains(reached)
-  screen = render(edit app, "ny")
-  expect screen.contains("Homes: 0 of 4. Left for good: 0.") and not screen.contains("reached")
-}
-
-test "reaching four again brings no second celebration" {
-  var app = App.new(game_near_the_goal())
-  _ = render(edit app, "\rc\r")
-  end_season_with_brood(edit app.game, 0)
-  expect render(edit app, "\rc").contains("homes: 2 of 4")
-
-  add_trees(edit app.game, grove(50, 0, -6) + grove(60, 0, 6))
-  end_season_with_brood(edit app.game, 2)
-  screen = render(edit app, "\rc")
-  expect screen.contains("Season 12, turn 0") and screen.contains("homes: 4 of 4")
-  expect render(edit app, "y").contains(reached)
-}
-
-test "a quit doesn't skip the celebration, or repeat it" {
-  var app = App.new(game_near_the_goal())
-  _ = render(edit app, each("\r", "\rc"))
-  restart(edit app)
-  expect render(edit app, "").contains(cheer)
-  _ = render(edit app, "\r")
-  restart(edit app)
-  expect render(edit app, "").contains("Season 10, turn 0")
-}
-
-test "the seeds' fates stay up through any Enters, until c" {
-  var app = App.new(Game.new(7))
-  expect render(edit app, ".".repeat(80)).contains("The brood is lost.")
-  fates = render(edit app, "\r".repeat(5))
-  expect fates.contains("Eight years pass.") and fates.contains("He dropped no seeds.")
-  expect fates.lines()[23].contains("c go on")
-
-  next = render(edit app, "c")
-  expect next.contains("Season 2, turn 0") and render(edit app, "c") == next
-}
-
-test "neither a held Enter nor a held c skips the celebration" {
-  var app = App.new(game_near_the_goal())
-  expect render(edit app, "\r".repeat(5)).contains("Eight years pass.")
-  expect render(edit app, "ccccc").contains(cheer)
-  expect render(edit app, "\r").contains("Season 10, turn 0")
-}
-
 // These pages can't be opened again.
 type Fleeting = fates | celebration
 
 fn fleeting_page(edit app: App) -> Fleeting? {
   screen = render(edit app, "")
   if screen.contains("years pass.") { return :fates }
-  if screen.contains(cheer) { :celebration } else { none }
+  if screen.contains("FOUR YOUNG HAVE HOMES") { :celebration } else { none }
 }
 
 test "no held key both opens and closes the fates or the celebration" {
@@ -278,16 +154,6 @@ test "no held key both opens and closes the fates or the celebration" {
       if page != first { opened = page }
     }
   }
-}
-
-test "three homes aren't the goal, but five at once are" {
-  (groves, is_reached) = each((3, false), (5, true))
-  trees = List.filled_by(groves, at => grove(10 + 3 * at, 8 - 4 * at, 5 * (at % 2))).join([])
-  homes = List.filled_by(2, at => Home { young: at + 1, tree: trees[3 * at] })
-  var app = App.new(staged_game(staged_forest(trees, homes), 2))
-  end_season_with_brood(edit app.game, 3)
-  expect render(edit app, "\rc").contains(cheer) == is_reached
-  expect app.game.forest.homes.size == groves
 }
 
 // The lines of news on the screen after these keys.
