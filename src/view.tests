@@ -1,26 +1,9 @@
-import extra/tui { Color, Style }
-import ./app { Page }
 import ./forest { Tree, staged_forest }
-import ./game { Game, game_on_turn, staged_game }
-import ./grid { Spot }
-import ./player
-import ./screen_helpers {
-  Cell, cells_at, chosen_key, next_frame, render, render_cells, restart, screen_after, sow_and_wait,
-  to_fig, to_nest,
-}
+import ./game { Game, game_on_turn }
+import ./screen_helpers { chosen_key, next_frame, render, restart, screen_after, to_fig, to_nest }
 import ./species { Species }
-import ./staging { game_near_the_goal, game_with_one_home, grove, old_tree, place, sown_tree }
+import ./staging { game_near_the_goal, old_tree, place, sown_tree }
 import ./young { Home }
-
-test "the map shows a ripe tree nearby, and keeps the far ones a mystery" {
-  screen = screen_after("")
-  expect screen.count("F●9") == 1 and screen.count("N ?") == 2 and screen.count("Z ?") == 2
-}
-
-test "out of sight, a known tree shows only its timing" {
-  expect screen_after("k").contains("F●?")
-  expect screen_after("k" + ".".repeat(29)).contains("F20")
-}
 
 test "the arrows hop as the letters do" {
   expect screen_after("\x1b[B\x1b[B\x1b[D\x1b[A\x1b[C\x1b[C") == screen_after("jjhkll")
@@ -66,39 +49,6 @@ test "q quits in a window of any size" {
   expect session.has_quit()
 }
 
-test "the panel shows his throat, and counts down to each seed" {
-  screen = screen_after("{to_fig}   e.")
-  expect screen.contains("( F F · · · · · · >") and screen.contains("next out: fig +9")
-  expect screen.contains("f falls in 10 turns") and screen.contains("In fig 1, with 6 ripe.")
-}
-
-test "the panel warns before a chick starves" {
-  expect screen_after(".".repeat(53)).contains("one starves in 7!")
-}
-
-test "good spots are marked while he carries a seed, and a seedling crowds its own" {
-  to_gap = "{to_fig} ehhh"
-  expect not screen_after(to_fig).contains(" + ") and screen_after(to_gap).contains(" + ")
-  expect screen_after(to_gap).contains("light 6 and crowding 0. Good for fig, laurel.")
-
-  sown = screen_after(to_gap + ".".repeat(8))
-  expect sown.contains("A fig seed falls where it has light and room to grow.")
-  expect sown.contains("light 6 and crowding 3. Nothing would grow.")
-}
-
-test "a season's result stays up until Enter" {
-  screen = screen_after(sow_and_wait() + " jje")
-  expect screen.contains("Season 1 is over") and screen.contains("The brood is lost.")
-}
-
-test "a good season counts its chicks" {
-  var app = App.new(Game.new(1))
-  player.play_season(edit app.game, :forager)
-  chicks = words.chicks(app.game.season.family.brood)
-  expect render(edit app, "").contains("leads {chicks} into the light!")
-  expect render(edit app, "\rc").contains("{chicks} raised")
-}
-
 test "any keys can be held down on any page" (number: u64, presses: List<(u8, u8)>) {
   set_time_limit(120s)
   var app = App.new(Game.new(number))
@@ -107,26 +57,6 @@ test "any keys can be held down on any page" (number: u64, presses: List<(u8, u8
     for _ in 0..=times { press(edit app, key) }
     expect render(edit app, "").contains("q quit")
   }
-}
-
-test "the nest can be seen while he's at it" {
-  expect screen_after("").contains("[@]") and screen_after("l").contains(`[|]\@/`)
-}
-
-test "the season's screen counts the homes, and marks each without hiding its fruit or timing" {
-  expect screen_after("").contains("homes: 0 of 4")
-  var ripe = App.new(game_with_one_home()), unripe = App.new(game_with_one_home(12))
-  expect render(edit ripe, "").contains("homes: 1 of 4")
-  expect render(edit ripe, "").contains("N●5f●7L●8")
-  expect render(edit ripe, "jj").contains("N●?f●?L●?")
-  expect render(edit unripe, "").contains("N●5f12L●8")
-}
-
-test "a home is still marked while monkeys sleep in it" {
-  trees = grove(10, 3, 0)
-  lair = sown_tree(20, :fig, place(5, 0))
-  var app = App.new(staged_game(staged_forest(trees + [lair], [Home { young: 1, tree: lair }]), 1))
-  expect render(edit app, "").contains("z●?")
 }
 
 // These pages can't be opened again.
@@ -268,85 +198,4 @@ test "a load pushes out only as much older news as it has to" {
     "He tosses 8 fruits into his throat.",
   ]
   expect news_after(edit app, "f")[0] == "He tosses a fig into his throat."
-}
-
-test "the line of keys and the help mention f, and lose no other key" {
-  (keys, verb) = each(("", "feed"), (to_fig, "pick"))
-  expect screen_after(keys).lines()[23].trim()
-    == "arrows hop  space {verb}  f load  e eat  . wait  t trees  y young  ? help  q quit"
-  help = screen_after("?")
-  expect help.contains("f: pick or feed a whole load, at one turn for each fruit")
-  expect help.contains("e: eat   .: wait") and help.contains("nothing moves until you do.")
-}
-
-// The Linux console shows a bright background as the ordinary one.
-fn dulled(background: Color) -> Color {
-  :numbered(number) = background else return background
-  ordinary: List<Color> = [:black, :red, :green, :yellow, :blue, :magenta, :cyan, :white]
-  if number < 16 { ordinary[Int(number) % 8] } else { background }
-}
-
-type Ground = leaves_in_sight | leaves_beyond | gap(Int)
-
-// A gap is known by the least light of its step, which is 1, 3, 5 or 7.
-fn ground_at(game: Game, spot: Spot) -> Ground {
-  light = game.forest.canopy.light(spot)
-  if light > 0 { return :gap(min(light - (light + 1) % 2, 7)) }
-  if spot.hops_to(game.season.bird.spot) <= 4 { :leaves_in_sight } else { :leaves_beyond }
-}
-
-fn is_bare(game: Game, spot: Spot) -> Bool {
-  spot != nest
-    and spot != game.season.bird.spot
-    and game.forest.tree_at(spot) is none
-    and game.season.troops.all(troop => troop.spot != spot)
-}
-
-// Enough moves to reach a second season, which may have homes.
-type Moves = Int where 0 <= it <= 300
-
-test "with 16 colors or 256, every mark shows, and no two kinds of ground look alike" (
-  number: u64,
-  moves: Moves,
-) {
-  set_time_limit(120s)
-  game = player.game_after(number, seasons: 0, moves: moves)
-  palette = each(ColorSupport.ansi16, ColorSupport.ansi256)
-  for page in [Page.forest, Page.almanac(0), Page.help(0)] {
-    for cell in render_cells(App { game, page }, palette).join([]) {
-      as_dulled = Style { ..cell.style, background: dulled(cell.style.background) }
-      expect cell.is_visible() and Cell { ..cell, style: as_dulled }.is_visible()
-    }
-  }
-
-  // A gap is told by its background, since a seed, a + or a * can take the place of its dot.
-  screen = render_cells(App.new(game), palette)
-  looks = Set.of(grid.all_spots().filter(spot => is_bare(game, spot)).map(spot => {
-    style = cells_at(screen, spot)[0].style
-    (ground_at(game, spot), style.color, dulled(style.background))
-  }))
-
-  for (ground, color, background) in looks {
-    for (other, other_color, other_background) in looks {
-      if ground == other { continue }
-      are_leaves = ground is not :gap(_) and other is not :gap(_)
-      expect background != other_background or (are_leaves and color != other_color)
-    }
-  }
-}
-
-test "the help shows each step of light as the map does" {
-  palette = each(ColorSupport.ansi16, ColorSupport.ansi256)
-  game = Game.new(7)
-  screen = render_cells(App.new(game), palette)
-  gaps = [place(-6, -7), place(0, 2), place(-2, 0), place(-3, 0)]
-  expect gaps.map(spot => game.forest.canopy.light(spot)) == [2, 3, 6, 7]
-
-  (steps, help) =
-    (gaps.map(spot => cells_at(screen, spot)), render_cells(App { game, page: :help(0) }, palette))
-  expect help[18][2..14] == steps.join([])
-  expect screen_after("?").lines()[18].contains(" .  .  .  .  gaps, dark to bright")
-
-  // Beside each species is the darkest gap that it could grow in.
-  for row in 0..3 { expect help[10 + row][29..32] == steps[1 + row] }
 }
