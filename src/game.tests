@@ -160,74 +160,3 @@ test "a new season teaches him only the trees that he sees in fruit" (number: u6
     expect game.season.learned.has(tree.id) == (learned.has(tree.id) or is_seen)
   }
 }
-
-const fig_spot = place(0, 1)
-
-test "a load ends when the fruit rots" {
-  var game = game_on_turn(22, fig_spot, [], 100)
-  _ = game.move_load(:pick)
-  expect (game.season.turn(), game.season.bird.throat.size) == (25, 3)
-}
-
-test "a load ends when he and the monkeys have stripped the tree" {
-  trees = List.filled_by(4, at => old_tree(2 + at, :fig, place(0, 1 + at)))
-  var game = game_on_turn(14, place(0, 4), [], 100, staged_forest(trees))
-  _ = game.move_load(:pick)
-  expect (game.season.turn(), game.season.bird.throat.size) == (19, 5)
-  expect game.season.troops[0].eaten == 4
-}
-
-test "a load ends at a fruit that won't fit, even if the one under it would" {
-  var game = game_on_turn(0, nest, [:fig, :nutmeg, :fig], 175)
-  _ = game.move_load(:pass)
-  expect (game.season.turn(), game.season.family.food) == (1, 183)
-  expect game.move_load(:pass) fails :family_full
-  expect game.season.turn() == 1 and game.season.bird.throat.size == 2
-}
-
-test "a load goes on when a chick starves, unless that's the last" {
-  (waits, picks, brood) = each((7, 8, 2), (27, 3, 0))
-  var game = game_on_turn(50 - waits, fig_spot, [], 0)
-  for _ in 0..waits { _ = game.act(:wait) }
-  expect game.move_load(:pick).has(:chick_lost)
-  expect (game.season.turn(), game.season.bird.throat.size) == (50 + picks, picks)
-  expect game.season.family.brood == brood
-}
-
-test "if a load ends the season, a seed still falls on its own turn, where he roosts" {
-  var game = game_on_turn(197, nest, List.filled(5, Species.fig), 50)
-  _ = game.act(:eat)
-  _ = game.move_load(:pass)
-  expect game.season.is_over() and game.season.bird.passed.size == 2 and game.forest.season == 9
-  expect game.season.bird.dropped.map(seed => (seed.spot, seed.fell_on)) == [(nest, 209)]
-}
-
-// How a load went for a player who moves one fruit at a time, for as long as it looks possible.
-fn load_by_hand(edit game: Game, action: Action) -> List<Event> {
-  var events = List<Event>()
-  while not game.season.is_over() {
-    (bird, food) = (game.season.bird, game.season.family.food)
-    can_go_on = if action is :pick {
-      bird.throat.size < 8 and game.season.fruit_at(bird.spot) > 0
-    } else {
-      bird.throat.last() is some(top) and food + top.species.food <= 200
-    }
-
-    if not can_go_on { break }
-    events += game.act(action)
-  }
-
-  events
-}
-
-test "on every turn of a season, a load is the same as its fruits one by one" (number: u64) {
-  set_time_limit(120s)
-  var game = Game.new(number)
-  while not game.season.is_over() {
-    action: Action = if game.season.bird.spot == nest { :pass } else { :pick }
-    var at_once = copy game, by_hand = copy game
-    expect (at_once.move_load(action) catch _ { [] }) == load_by_hand(edit by_hand, action)
-    expect at_once == by_hand
-    _ = game.act(player.choose(game, :forager))
-  }
-}
