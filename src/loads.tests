@@ -5,10 +5,10 @@ import ./game { Game, game_on_turn }
 import ./grid { nest }
 import ./player
 import ./screen_helpers { render, restart, screen_after, to_fig, to_nest }
+import ./season { Action, Event }
 import ./species { Species }
 import ./staging { old_tree, place, sown_tree }
 import ./young { Home }
-import ./season { Action, Event }
 
 // The lines of news on the screen after these keys.
 fn news_after(edit app: App, keys: Str) -> List<Text> {

@@ -1,4 +1,7 @@
 // These tests run the real main on a fake terminal. Time is simulated, so waiting takes no time.
+//
+// Where and when the game is saved is tested here. The file itself is tested in save.tests, and a
+// second copy of the program in second_copy.tests.
 import file_details
 import sim
 import sockets { FakeSignals }
@@ -15,6 +18,28 @@ with Env = FakeEnv { vars: Map(), arguments: ["--folder", "home", "--forest", "1
   Stdin = FakeStdin { input: [], stays_open: true },
   Stdout, Console = FakeStdout.new(),
   Terminal = FakeTerminal.new()
+
+type WayOut = quit_key | ctrl_c | sigterm | closed_window
+
+fn leave_after(delay: Duration, way_out: WayOut) {
+  match way_out {
+    :quit_key => Stdin.after(delay, "q")
+    :ctrl_c => Stdin.after(delay, "\x03")
+    :sigterm => Signals.after(delay, :term)
+    :closed_window => Signals.after(delay, :hup)
+  }
+}
+
+const save_file = "home/forest.save"
+
+fn folder_at(path: Path) -> io.Folder { io.Folder.open_or_create(path) }
+
+fn saved_turn() -> Size? { save.load(folder_at("home"))?.season.turn() }
+
+// These keys close the help in a new forest 7, and fill his throat at the nearest fig.
+const first_load = "\rllljf"
+
+// The terminal
 
 test "q quits, and the terminal is put back" {
   // If the q were lost, the program would rightly keep running.
@@ -43,114 +68,30 @@ test "it says so if there's no terminal" {
   expect main() == 1 and Log.lines.any(line => line.contains("can't use the terminal"))
 }
 
-fn folder_at(path: Path) -> io.Folder { io.Folder.open_or_create(path) }
-
-fn saved_turn() -> Size? { save.load(folder_at("home"))?.season.turn() }
-
-test "the game is saved however it ends, and goes on from there" {
-  run_as_written()
-  Stdin.after(100ms, "\r..q")
-  expect main() == 0 and saved_turn() == 2
-  Stdin.after(100ms, ".\x03")
-  expect main() == 130 and saved_turn() == 3
-  Stdin.after(100ms, ".")
-  Signals.after(200ms, :term)
-  _ = main()
-  expect saved_turn() == 4
-}
-
-test "a chosen forest comes back, even if no move was made in it" {
+test "a terminal with 16 colors shows how far he sees, and how bright each gap is" {
   run_as_written()
   Env.arguments = ["--folder", "home", "--forest", "7"]
-  Stdin.after(100ms, "\rq")
-  expect main() == 0
-  Env.arguments = ["--folder", "home"]
-  Stdin.after(100ms, "\r.q")
-  expect main() == 0 and save.load(folder_at("home"))?.number == 7
-}
-
-// Returns what was typed, and the game that those keys leave on the screen in a new forest 1.
-fn play(choices: [u8]) -> (Text, Game) {
-  typed = choices.first_items(20).map(choice => chosen_key(choice).1).join("")
-  var app = App { game: Game.new(1), page: :help(0) }
-  _ = render(edit app, typed)
-  (typed, app.game)
-}
-
-test "whatever was typed and however it ends, the folder holds the game" (choices: List<u8>) {
-  run_as_written()
-  (typed, game) = play(choices)
-  Stdin.after(100ms, typed)
-  match each(0..4) {
-    0 => Stdin.after(200ms, "q")
-    1 => Stdin.after(200ms, "\x03")
-    2 => Signals.after(200ms, :term)
-    else => Signals.after(200ms, :hup)
-  }
-
-  _ = main()
-  expect save.load(folder_at("home")) == game
-}
-
-test "whatever was typed, it's saved within a second, or at once by Ctrl-Z" (choices: List<u8>) {
-  run_as_written()
-  (typed, game) = play(choices)
-  (last_key, wait) = each(("", 1s), ("\x1a", 10ms))
-  Stdin.after(100ms, typed + last_key)
+  Env.vars["TERM"] = each("xterm", "linux", "screen")
+  Stdin.after(100ms, "\r")
   Stdin.after(2s, "q")
-  (_, found) = tasks.all(
+  (_, screen) = tasks.all(
     () => main(),
     () => {
-      _ = tasks.sleep(100ms + wait)
-      save.load(folder_at("home"))
+      _ = tasks.sleep(1s)
+      cells_in(frame_shown(Stdout.out))
     },
   )
 
-  expect found == game
+  // Four gaps with light 2, 3, 6 and 7, then leaves that are in sight and leaves that aren't.
+  spots = [place(-6, -7), place(0, 2), place(-2, 0), place(-3, 0), place(4, 0), place(5, 0)]
+  cells = spots.map(spot => cells_at(screen, spot)[1])
+  expect Set.of(cells.map(cell => cell.style.background)[..5]).size == 5
+  expect cells[4].style != cells[5].style and cells.all(cell => cell.is_visible())
+  expect cells[4].style == cells_at(screen, place(1, 0))[1].style
+  expect cells[5].style == cells_at(screen, place(8, 0))[1].style
 }
 
-test "a damaged save is left alone" {
-  run_as_written()
-  Fs.files["home/forest.save"] = copy "shopping list".bytes
-  expect main() == 1 and Fs.files["home/forest.save"] == "shopping list"
-  expect Log.lines.any(line => line.contains("damaged"))
-}
-
-test "asking for another forest doesn't replace the saved one" {
-  run_as_written()
-  save.store(folder_at("home"), Game.new(2))
-  expect main() == 1 and save.load(folder_at("home")) == Game.new(2)
-}
-
-test "a full disk is reported on the screen and at the end" {
-  run_as_written()
-  Fs.free_bytes = 0
-  Stdin.after(100ms, "\r.")
-  Stdin.after(3s, "q")
-  expect main() == 1 and Stdout.out.contains("saved:")
-  expect Log.lines.any(line => line.contains("weren't saved"))
-}
-
-test "a save that the disk won't read is left alone" {
-  run_as_written()
-  save.store(folder_at("home"), Game.new(1))
-  before = Fs.files["home/forest.save"]
-  Fs.read.answer_next(:failed(:other))
-  Stdin.after(100ms, "\r.q")
-  expect main() == 1 and Fs.files["home/forest.save"] == before
-}
-
-test "moves that a full disk refused are saved once there's room" {
-  run_as_written()
-  var state = State { app: App.new(Game.new(1)), saved: Game.new(1) }
-  home = folder_at("home")
-  state.app.act(:wait)
-  Fs.free_bytes = 0
-  expect save_changes(home, edit state) fails io.Error { reason: :full, .. }
-  Fs.free_bytes = 1_000_000
-  save_changes(home, edit state)
-  expect saved_turn() == 1
-}
+// Which folder the game is saved in
 
 test "with no options, it resumes the game in XDG_DATA_HOME, or else the one under HOME" {
   run_as_written()
@@ -173,6 +114,184 @@ test "with nowhere to save, it doesn't start" {
   expect main() == 1 and Log.lines.any(line => line.contains("--folder"))
 }
 
+test "a relative XDG_DATA_HOME is passed over for HOME" {
+  run_as_written()
+  Env.arguments = ["--forest", "7"]
+  Env.vars = Map.of_pairs([("HOME", "/player"), ("XDG_DATA_HOME", "rel")])
+  Stdin.after(100ms, first_load + "q")
+  expect main() == 0 and not io.exists("rel")
+  expect save.load(folder_at("/player/.local/share/figs"))?.season.turn() == 12
+}
+
+test "with a relative HOME it needs --folder, which may be relative" {
+  run_as_written()
+  Env.arguments = []
+  Env.vars["HOME"] = "relhome"
+  if each(false, true) { Env.vars["XDG_DATA_HOME"] = "rel" }
+  Stdin.after(100ms, "\r.q")
+  expect main() == 1 and Log.lines.any(line => line.contains("--folder"))
+  expect not io.exists("relhome") and not io.exists("rel")
+
+  Env.arguments = ["--folder", "rel/figs"]
+  expect main() == 0 and save.load(folder_at("rel/figs"))?.season.turn() == 1
+}
+
+// What a variable that should name a folder may hold.
+type Variable = unset | absolute | relative(Text)
+
+// Returns the folder that the variable then names, whatever the working folder is.
+fn set_variable(name: Str, variable: Variable, absolute: Str) -> Text? {
+  match variable {
+    :unset => {}
+    :absolute => Env.vars[name] = absolute
+    :relative(text) => Env.vars[name] = each("", "~/", "./", "../") + text.trim_chars("/")
+  }
+
+  if variable is :absolute { absolute } else { none }
+}
+
+test "only an absolute variable says where to save" (data_home: Variable, home: Variable) {
+  run_as_written()
+  Env.arguments = []
+  expected = [
+    set_variable("XDG_DATA_HOME", data_home, "/games").map(at => "{at}/figs/forest.save"),
+    set_variable("HOME", home, "/player").map(at => "{at}/.local/share/figs/forest.save"),
+  ]
+    .filter_map(file => file)
+    .first()
+
+  Stdin.after(100ms, "q")
+  exit_code = main()
+  if expected is some(file) {
+    expect exit_code == 0 and Fs.files.keys() == [file]
+  } else {
+    expect exit_code == 1 and Log.lines.any(line => line.contains("--folder"))
+    expect io.list_names(".").is_empty()
+  }
+}
+
+// Opening a saved game
+
+test "a chosen forest comes back, even if no move was made in it" {
+  run_as_written()
+  Env.arguments = ["--folder", "home", "--forest", "7"]
+  Stdin.after(100ms, "\rq")
+  expect main() == 0
+  Env.arguments = ["--folder", "home"]
+  Stdin.after(100ms, "\r.q")
+  expect main() == 0 and save.load(folder_at("home"))?.number == 7
+}
+
+test "asking for another forest doesn't replace the saved one" {
+  run_as_written()
+  save.store(folder_at("home"), Game.new(2))
+  expect main() == 1 and save.load(folder_at("home")) == Game.new(2)
+}
+
+test "a damaged save is left alone" {
+  run_as_written()
+  Fs.files["home/forest.save"] = copy "shopping list".bytes
+  expect main() == 1 and Fs.files["home/forest.save"] == "shopping list"
+  expect Log.lines.any(line => line.contains("damaged"))
+}
+
+test "a save that the disk won't read is left alone" {
+  run_as_written()
+  save.store(folder_at("home"), Game.new(1))
+  before = Fs.files["home/forest.save"]
+  Fs.read.answer_next(:failed(:other))
+  Stdin.after(100ms, "\r.q")
+  expect main() == 1 and Fs.files["home/forest.save"] == before
+}
+
+// When the game is saved
+
+test "the game is saved however it ends, and goes on from there" {
+  run_as_written()
+  Stdin.after(100ms, "\r..q")
+  expect main() == 0 and saved_turn() == 2
+  Stdin.after(100ms, ".\x03")
+  expect main() == 130 and saved_turn() == 3
+  Stdin.after(100ms, ".")
+  Signals.after(200ms, :term)
+  _ = main()
+  expect saved_turn() == 4
+}
+
+// Returns what was typed, and the game that those keys leave on the screen in a new forest 1.
+fn keys_and_game(choices: [u8]) -> (Text, Game) {
+  typed = choices.first_items(20).map(choice => chosen_key(choice).1).join("")
+  var app = App { game: Game.new(1), page: :help(0) }
+  _ = render(edit app, typed)
+  (typed, app.game)
+}
+
+test "whatever was typed and however it ends, the folder holds the game" (choices: List<u8>) {
+  run_as_written()
+  (typed, game) = keys_and_game(choices)
+  Stdin.after(100ms, typed)
+  leave_after(200ms, each(WayOut.all))
+  _ = main()
+  expect save.load(folder_at("home")) == game
+}
+
+test "whatever was typed, it's saved within a second, or at once by Ctrl-Z" (choices: List<u8>) {
+  run_as_written()
+  (typed, game) = keys_and_game(choices)
+  (last_key, wait) = each(("", 1s), ("\x1a", 10ms))
+  Stdin.after(100ms, typed + last_key)
+  Stdin.after(2s, "q")
+  (_, found) = tasks.all(
+    () => main(),
+    () => {
+      _ = tasks.sleep(100ms + wait)
+      save.load(folder_at("home"))
+    },
+  )
+
+  expect found == game
+}
+
+// A full disk
+
+test "a full disk is reported on the screen and at the end" {
+  run_as_written()
+  Fs.free_bytes = 0
+  Stdin.after(100ms, "\r.")
+  Stdin.after(3s, "q")
+  expect main() == 1 and Stdout.out.contains("saved:")
+  expect Log.lines.any(line => line.contains("weren't saved"))
+}
+
+test "moves that a full disk refused are saved once there's room" {
+  run_as_written()
+  var state = State { app: App.new(Game.new(1)), saved: Game.new(1) }
+  home = folder_at("home")
+  state.app.act(:wait)
+  Fs.free_bytes = 0
+  expect save_changes(home, edit state) fails io.Error { reason: :full, .. }
+  Fs.free_bytes = 1_000_000
+  save_changes(home, edit state)
+  expect saved_turn() == 1
+}
+
+// When the save or its folder is changed during play
+
+// Plays the first load, and calls `meddle` once that's saved. The caller ends the game later.
+fn play_and_meddle<E>(meddle: concurrent fn() fails E) -> u8 {
+  Env.arguments = ["--folder", "home", "--forest", "7"]
+  Stdin.after(100ms, first_load)
+  (exit_code, _) = tasks.all(
+    () => main(),
+    () => {
+      _ = tasks.sleep(2s)
+      meddle()
+    },
+  )
+
+  exit_code
+}
+
 test "a game whose folder is moved away doesn't overwrite the game that takes its place" {
   run_as_written()
   Stdin.after(100ms, "\r.")
@@ -188,26 +307,6 @@ test "a game whose folder is moved away doesn't overwrite the game that takes it
 
   expect save.load(folder_at("home"))?.number == 2
   expect exit_code == 0 and save.load(folder_at("kept"))?.season.turn() == 2
-}
-
-const save_file = "home/forest.save"
-
-// These keys close the help in a new forest 7, and fill his throat at the nearest fig.
-const first_load = "\rllljf"
-
-// Plays the first load, and calls `meddle` once that's saved. The caller ends the game later.
-fn play_and_meddle<E>(meddle: concurrent fn() fails E) -> u8 {
-  Env.arguments = ["--folder", "home", "--forest", "7"]
-  Stdin.after(100ms, first_load)
-  (exit_code, _) = tasks.all(
-    () => main(),
-    () => {
-      _ = tasks.sleep(2s)
-      meddle()
-    },
-  )
-
-  exit_code
 }
 
 test "a save that's deleted or emptied during play is written again on the way out" {
@@ -279,14 +378,7 @@ test "whatever befalls the save, every way out leaves a game or reports an error
   run_as_written()
   has_moved_since = each(false, true)
   if has_moved_since { Stdin.after(2400ms, ".") }
-  way_out = each(0..4)
-  match way_out {
-    0 => Stdin.after(2500ms, "q")
-    1 => Stdin.after(2500ms, "\x03")
-    2 => Signals.after(2500ms, :term)
-    else => Signals.after(2500ms, :hup)
-  }
-
+  leave_after(2500ms, each(WayOut.all))
   exit_code = play_and_meddle(() => cause(mishap))
   is_beyond_repair =
     mishap is :replaced_by_link | :replaced_by_folder | :folder_deleted | :unreadable
@@ -303,6 +395,18 @@ test "whatever befalls the save, every way out leaves a game or reports an error
     } else {
       (7, 12)
     }
+}
+
+test "q fails if the save is still damaged after it's written again" {
+  run_as_written()
+  Stdin.after(3s, "q")
+  exit_code = play_and_meddle(() => {
+    for _ in 0..2 { Fs.read.answer_next(:ok(copy "shopping list".bytes)) }
+  })
+
+  expect exit_code == 1
+  expect Log.lines
+    == [`figs: the last moves weren't saved: "home/forest.save": it has changed since it was read`]
 }
 
 test "Ctrl-Z writes a lost save again, since the game may never be resumed" {
@@ -330,83 +434,4 @@ test "if Ctrl-Z can't write a lost save again, it's tried until there's room" {
     _ = tasks.sleep(1s)
     expect saved_turn() == 12
   })
-}
-
-test "a relative XDG_DATA_HOME is passed over for HOME" {
-  run_as_written()
-  Env.arguments = ["--forest", "7"]
-  Env.vars = Map.of_pairs([("HOME", "/player"), ("XDG_DATA_HOME", "rel")])
-  Stdin.after(100ms, first_load + "q")
-  expect main() == 0 and not io.exists("rel")
-  expect save.load(folder_at("/player/.local/share/figs"))?.season.turn() == 12
-}
-
-test "with a relative HOME it needs --folder, which may be relative" {
-  run_as_written()
-  Env.arguments = []
-  Env.vars["HOME"] = "relhome"
-  if each(false, true) { Env.vars["XDG_DATA_HOME"] = "rel" }
-  Stdin.after(100ms, "\r.q")
-  expect main() == 1 and Log.lines.any(line => line.contains("--folder"))
-  expect not io.exists("relhome") and not io.exists("rel")
-
-  Env.arguments = ["--folder", "rel/figs"]
-  expect main() == 0 and save.load(folder_at("rel/figs"))?.season.turn() == 1
-}
-
-// What a variable that should name a folder may hold.
-type Variable = unset | absolute | relative(Text)
-
-// Returns the folder that the variable then names, whatever the working folder is.
-fn set_variable(name: Str, variable: Variable, absolute: Str) -> Text? {
-  match variable {
-    :unset => {}
-    :absolute => Env.vars[name] = absolute
-    :relative(text) => Env.vars[name] = each("", "~/", "./", "../") + text.trim_chars("/")
-  }
-
-  if variable is :absolute { absolute } else { none }
-}
-
-test "only an absolute variable says where to save" (data_home: Variable, home: Variable) {
-  run_as_written()
-  Env.arguments = []
-  expected = [
-    set_variable("XDG_DATA_HOME", data_home, "/games").map(at => "{at}/figs/forest.save"),
-    set_variable("HOME", home, "/player").map(at => "{at}/.local/share/figs/forest.save"),
-  ]
-    .filter_map(file => file)
-    .first()
-
-  Stdin.after(100ms, "q")
-  exit_code = main()
-  if expected is some(file) {
-    expect exit_code == 0 and Fs.files.keys() == [file]
-  } else {
-    expect exit_code == 1 and Log.lines.any(line => line.contains("--folder"))
-    expect io.list_names(".").is_empty()
-  }
-}
-
-test "a terminal with 16 colors shows how far he sees, and how bright each gap is" {
-  run_as_written()
-  Env.arguments = ["--folder", "home", "--forest", "7"]
-  Env.vars["TERM"] = each("xterm", "linux", "screen")
-  Stdin.after(100ms, "\r")
-  Stdin.after(2s, "q")
-  (_, screen) = tasks.all(
-    () => main(),
-    () => {
-      _ = tasks.sleep(1s)
-      cells_in(frame_shown(Stdout.out))
-    },
-  )
-
-  // Four gaps with light 2, 3, 6 and 7, then leaves that are in sight and leaves that aren't.
-  spots = [place(-6, -7), place(0, 2), place(-2, 0), place(-3, 0), place(4, 0), place(5, 0)]
-  cells = spots.map(spot => cells_at(screen, spot)[1])
-  expect Set.of(cells.map(cell => cell.style.background)[..5]).size == 5
-  expect cells[4].style != cells[5].style and cells.all(cell => cell.is_visible())
-  expect cells[4].style == cells_at(screen, place(1, 0))[1].style
-  expect cells[5].style == cells_at(screen, place(8, 0))[1].style
 }

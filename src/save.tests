@@ -1,3 +1,5 @@
+// These tests are about the file itself: its bytes, its checksum, older versions and a torn write.
+// Where and when the program saves is tested in main.tests.
 import sim
 import system { FakeDisk }
 import ./game { staged_game }

@@ -1,4 +1,5 @@
-// These tests run whole copies of the program on a simulated machine.
+// Runs whole copies of the program on a simulated machine. That brings its own fakes, so this test
+// can't be in main.tests.
 import server/scenarios { HostProcess, becomes_true, start_command }
 import ./main
 import ./screen_helpers { frame_shown }
