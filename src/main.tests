@@ -8,6 +8,7 @@ import sockets { FakeSignals }
 import system { FakeDisk, FakeEnv, FakeLog, FakeStdin, FakeStdout }
 import tasks
 import unix { FakeTerminal }
+import extra/tui { Frame }
 import ./screen_helpers { cells_at, cells_in, chosen_key, frame_shown, render }
 import ./staging { place }
 
@@ -38,6 +39,23 @@ fn saved_turn() -> Size? { save.load(folder_at("home"))?.season.turn() }
 
 // These keys close the help in a new forest 7, and fill his throat at the nearest fig.
 const first_load = "\rllljf"
+
+// Starts the game, types these keys and quits. Returns the screen as it was before the q.
+fn screen_before_quitting(keys: Str) -> Frame {
+  Stdout.out.clear()
+  if not keys.is_empty() { Stdin.after(100ms, keys) }
+  Stdin.after(2s, "q")
+  (exit_code, screen) = tasks.all(
+    () => main(),
+    () => {
+      _ = tasks.sleep(1s)
+      frame_shown(Stdout.out)
+    },
+  )
+
+  expect exit_code == 0
+  screen
+}
 
 // The terminal
 
@@ -72,15 +90,7 @@ test "a terminal with 16 colors shows how far he sees, and how bright each gap i
   run_as_written()
   Env.arguments = ["--folder", "home", "--forest", "7"]
   Env.vars["TERM"] = each("xterm", "linux", "screen")
-  Stdin.after(100ms, "\r")
-  Stdin.after(2s, "q")
-  (_, screen) = tasks.all(
-    () => main(),
-    () => {
-      _ = tasks.sleep(1s)
-      cells_in(frame_shown(Stdout.out))
-    },
-  )
+  screen = cells_in(screen_before_quitting("\r"))
 
   // Four gaps with light 2, 3, 6 and 7, then leaves that are in sight and leaves that aren't.
   spots = [place(-6, -7), place(0, 2), place(-2, 0), place(-3, 0), place(4, 0), place(5, 0)]
@@ -170,7 +180,7 @@ test "only an absolute variable says where to save" (data_home: Variable, home: 
   }
 }
 
-// Opening a saved game
+// Opening a game
 
 test "a chosen forest comes back, even if no move was made in it" {
   run_as_written()
@@ -180,6 +190,24 @@ test "a chosen forest comes back, even if no move was made in it" {
   Env.arguments = ["--folder", "home"]
   Stdin.after(100ms, "\r.q")
   expect main() == 0 and save.load(folder_at("home"))?.number == 7
+}
+
+test "it opens on the help until a move is made, and never on the fates" {
+  run_as_written()
+  Env.arguments = ["--folder", "home", "--forest", "7"]
+  expect screen_before_quitting("\r").text().contains("Season 1, turn 0")
+  expect screen_before_quitting("").text().contains("Your mate is sealed")
+  expect screen_before_quitting("\r{".".repeat(80)}\r").text().contains("Eight years pass.")
+
+  screen = screen_before_quitting("").text()
+  expect screen.contains("Season 2, turn 0")
+  expect not screen.contains("Eight years pass.") and not screen.contains("Your mate is sealed")
+}
+
+test "a --forest that isn't a forest's number is refused before a folder is made" {
+  Env.arguments = ["--folder", "home", "--forest", each("x", "-1", "18446744073709551616")]
+  expect main() == 2 and not io.exists("home")
+  expect Log.lines[0].contains("--forest")
 }
 
 test "asking for another forest doesn't replace the saved one" {

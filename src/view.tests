@@ -12,6 +12,24 @@ test "space picks in a tree and feeds at the nest" {
   expect screen.contains("His throat is empty.") and screen.contains("turn 14 of 200")
 }
 
+test "Escape closes the help, the trees and the young, but not the fates" {
+  var app = App.new(Game.new(7))
+  before = render(edit app, "l")
+  expect render(edit app, each("?", "t", "y")) != before
+  expect render(edit app, "\x1b") == before
+
+  expect render(edit app, ".".repeat(80)).contains("The brood is lost.")
+  expect render(edit app, "\r\x1b").contains("Eight years pass.")
+}
+
+test "a large window shows the same screen in its middle" {
+  var app = App.new(Game.new(7))
+  var exact = ui.Session.new((80, 24)), large = ui.Session.new((100, 30))
+  var expected = Frame.new((100, 30))
+  expected.put_frame(10, 3, next_frame(edit exact, edit app, ""))
+  expect next_frame(edit large, edit app, "").runs() == expected.runs()
+}
+
 test "a small window asks for more room" {
   var app = App.new(Game.new(1))
   expect render(edit app, "", (79, 24)).contains("Enlarge the window")
