@@ -3,6 +3,7 @@ import colors { ColorSupport }
 import extra/tui { Frame, Run }
 import ./forest { Tree }
 import ./game { Game }
+import ./layout
 import ./map
 import ./paint
 import ./panel
@@ -78,5 +79,5 @@ pub fn draw(edit frame: Frame, game: Game, selected: Size, palette: ColorSupport
     )
   }
 
-  frame.put(0, 23, "arrows choose a tree   t back   q quit", paint.faint)
+  layout.draw_keys(edit frame, "arrows choose a tree   t back   q quit")
 }

@@ -1,6 +1,7 @@
 // The page that celebrates the goal.
 import extra/tui { Frame, Style }
 import ./game { Game }
+import ./layout
 import ./paint
 import ./words
 
@@ -37,5 +38,5 @@ pub fn draw(edit frame: Frame, game: Game) {
 
   frame.put(10, 16, "At dawn they call to one another, from trees that he sowed.", paint.plain)
   frame.put(10, 18, words.goal(game), paint.strong)
-  frame.put(0, 23, "enter play on   q quit", paint.faint)
+  layout.draw_keys(edit frame, "enter play on   q quit")
 }

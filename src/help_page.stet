@@ -2,6 +2,7 @@
 import colors { ColorSupport }
 import extra/tui { Frame, Run, Style }
 import ./hornbill
+import ./layout
 import ./map
 import ./paint
 import ./season
@@ -140,11 +141,9 @@ fn draw_basics(edit frame: Frame, palette: ColorSupport) {
   )
   frame.put(2, 21, "Each of those takes a turn, and nothing moves until you do.", paint.plain)
   frame.put(2, 22, "f: pick or feed a whole load, at one turn for each fruit", paint.strong)
-  frame.put(
-    0,
-    23,
+  layout.draw_keys(
+    edit frame,
     "enter play   ↓ the young and their homes   q quit (the game saves itself)",
-    paint.faint,
   )
 }
 
@@ -157,7 +156,7 @@ fn draw_young(edit frame: Frame) {
     top += lines.size + 1
   }
 
-  frame.put(0, 23, "enter play   ↑ how to play   q quit", paint.faint)
+  layout.draw_keys(edit frame, "enter play   ↑ how to play   q quit")
 }
 
 pub fn draw(edit frame: Frame, page: Size, palette: ColorSupport) {

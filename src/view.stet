@@ -3,21 +3,18 @@ import colors { ColorSupport }
 import extra/term_ui as ui
 import extra/tui { Frame, Key }
 import ./almanac
-import ./app { App, News, news_lines }
+import ./app { App }
+import ./ending_page
 import ./goal_page
 import ./grid { nest }
 import ./help_page
-import ./map
+import ./layout { columns, rows }
 import ./paint
-import ./panel
 import ./rules
 import ./season { Action }
-import ./words
+import ./season_page
 import ./years_page
 import ./young_page
-
-const columns = 80
-const rows = 24
 
 // This runs again after every key or timer, so the state changes only inside a handler.
 pub fn show(edit app: App, palette: ColorSupport) {
@@ -156,9 +153,9 @@ fn ask_for_room(edit frame: Frame) {
 fn draw_centered(edit frame: Frame, app: App, palette: ColorSupport) {
   var screen = Frame.new((columns, rows))
   match app.page {
-    :forest if app.game.is_lost() => years_page.draw_ending(edit screen, app.game)
+    :forest if app.game.is_lost() => ending_page.draw(edit screen, app.game)
     :forest if app.game.is_celebrating() => goal_page.draw(edit screen, app.game)
-    :forest => draw_season(edit screen, app, palette)
+    :forest => season_page.draw(edit screen, app.game, app.news, palette)
     :help(page) => help_page.draw(edit screen, page, palette)
     :almanac(selected) => almanac.draw(edit screen, app.game, selected, palette)
     :young(scroll) => young_page.draw(edit screen, app.game, scroll)
@@ -167,56 +164,4 @@ fn draw_centered(edit frame: Frame, app: App, palette: ColorSupport) {
 
   if not app.warning.is_empty() { screen.put(0, 0, app.warning.pad_end(columns), paint.alarm) }
   frame.put_frame((frame.columns - columns) / 2, (frame.rows - rows) / 2, screen)
-}
-
-fn draw_season(edit frame: Frame, app: App, palette: ColorSupport) {
-  game = app.game
-  frame.put(0, 0, "Figs Through the Slit", paint.strong)
-  frame.put(panel.left, 0, "{words.chicks(game.fledged())} raised", paint.plain)
-  map.draw(edit frame, game, palette)
-  panel.draw(edit frame, game)
-
-  // News that needs more than its usual lines takes them from the foot of the map.
-  status_row = 22 - max(app.news.size, news_lines)
-  for row in status_row..23 { frame.put(0, row, " ".repeat(columns), paint.plain) }
-  draw_news(edit frame, status_row + 1, app.news)
-  if game.season.is_over() {
-    frame.put(28, 0, "Season {game.forest.season} is over", paint.plain)
-    frame.put(0, status_row, " {words.season_result(game)} ", paint.chosen)
-    frame.put(0, 23, "enter let the years pass   t trees   y young   q quit", paint.strong)
-  } else {
-    frame.put(
-      28,
-      0,
-      "Season {game.forest.season}, turn {game.season.turn()} of {season.length}",
-      paint.plain,
-    )
-    frame.put(0, status_row, words.perch(game), paint.strong)
-    verb = if game.season.bird.spot == nest { "feed" } else { "pick" }
-    frame.put(
-      0,
-      23,
-      "arrows hop  space {verb}  f load  e eat  . wait  t trees  y young  ? help  q quit",
-      paint.faint,
-    )
-  }
-}
-
-fn draw_news(edit frame: Frame, top: Int, lines: [News]) {
-  for at, news in lines {
-    style = if news.is_urgent {
-      paint.alarm
-    } else if at + 1 == lines.size {
-      paint.plain
-    } else {
-      paint.faint
-    }
-
-    frame.put(
-      0,
-      top + at,
-      if news.times > 1 { "{news.text} ({news.times})" } else { news.text },
-      style,
-    )
-  }
 }

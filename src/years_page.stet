@@ -1,8 +1,9 @@
-// The pages between seasons: what became of the young and of each seed, and the end of a forest.
+// The page between seasons: what became of the young, and the fate of each seed.
 import extra/tui { Frame }
 import ./forest { Fate, Years }
 import ./game { Game }
 import ./hornbill { Fruit }
+import ./layout
 import ./paint
 import ./words
 
@@ -75,14 +76,5 @@ pub fn draw(edit frame: Frame, game: Game, years: Years, scroll: Size) {
     "Feeding trees: {grown} new, {years.fallen.size} fallen of old age, {game.forest.trees.size} standing.",
     paint.strong,
   )
-  frame.put(0, 23, "c go on   arrows scroll   q quit", paint.faint)
-}
-
-pub fn draw_ending(edit frame: Frame, game: Game) {
-  frame.put(8, 8, "The last feeding tree has fallen, and the hornbills move on.", paint.strong)
-  seasons = (game.forest.season - 1).with_noun("season", "seasons")
-  frame.put(8, 10, "In {seasons} here they raised {words.chicks(game.fledged())}.", paint.plain)
-  frame.put(8, 11, "A forest lasts only if his seeds land in its gaps.", paint.plain)
-  if game.goal_season is not none { frame.put(8, 13, words.goal(game), paint.good) }
-  frame.put(0, 23, "n begin again in a new forest   q quit", paint.faint)
+  layout.draw_keys(edit frame, "c go on   arrows scroll   q quit")
 }

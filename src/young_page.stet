@@ -2,6 +2,7 @@
 import extra/tui { Frame, Run }
 import ./forest { Tree }
 import ./game { Game }
+import ./layout
 import ./paint
 import ./words
 import ./young { Home }
@@ -55,5 +56,5 @@ pub fn draw(edit frame: Frame, game: Game, scroll: Size) {
   for at, line in list(game)[scroll..].first_items(list_rows) { frame.put_row(2, 5 + at, [line]) }
   hidden = last_scroll(game) - scroll
   if hidden > 0 { frame.put(4, 5 + list_rows, "↓ {hidden} more", paint.faint) }
-  frame.put(0, 23, "arrows scroll   y back   q quit", paint.faint)
+  layout.draw_keys(edit frame, "arrows scroll   y back   q quit")
 }
