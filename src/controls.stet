@@ -1,0 +1,119 @@
+// What each key does on each page.
+import extra/tui { Key }
+import ./app { App }
+import ./grid { nest }
+import ./help_page
+import ./rules
+import ./season { Action }
+import ./years_page
+import ./young_page
+
+table action_for(key: Key, is_at_nest: Bool) -> Action? {
+  :up or :char('k')        | _     => :hop(:north)
+  :right or :char('l')     | _     => :hop(:east)
+  :down or :char('j')      | _     => :hop(:south)
+  :left or :char('h')      | _     => :hop(:west)
+  :char(' ') or :char('f') | true  => :pass
+  :char(' ') or :char('f') | false => :pick
+  :char('e')               | _     => :eat
+  :char('.')               | _     => :wait
+  _                        | _     => none
+}
+
+// A key makes one move, moves a load, lets the years pass, ends the celebration or leaves the game
+// alone. Only a forest with no trees left can be replaced.
+pub spec fn is_fair_press(was: App, now: App, key: Key) -> Bool {
+  identical(now.game, was.game)
+    or (action_for(key, was.game.season.bird.spot == nest) is some(action)
+      and if key is :char('f') {
+        rules.is_fair_load(was.game, now.game, action)
+      } else {
+        rules.is_fair_move(was.game, now.game, action)
+      })
+    or (key is :enter
+      and now.page is :years(years, _)
+      and rules.is_fair_new_season(was.game, now.game, years.fates))
+    or (key is :enter and rules.only_ends_celebration(was.game, now.game))
+    or (key is :char('n') and was.game.forest.trees.size == 0)
+}
+
+pub fn press(edit app: App, key: Key) {
+  claim is_fair_press(old app, app, key)
+
+  // The fates are shown only once, so the key that opens them isn't the one that closes them.
+  claim if old app.page is :years(years, _) {
+    if key is :char('c') {
+      app.page is :forest
+    } else {
+      app.page is :years(same, _) and same == years
+    }
+  } else {
+    if app.page is :years(_, _) { key is :enter }
+  }
+
+  // That's all that c does.
+  claim if key is :char('c') {
+    identical(app, App { ..old app, page: app.page })
+      and (old app.page is :years(_, _) or app.page == old app.page)
+  }
+
+  match app.page {
+    :forest => press_in_forest(edit app, key)
+    :help(page) => {
+      app.page = if key is :char('?') | :escape | :enter {
+        :forest
+      } else {
+        :help(moved(page, key, help_page.last_page))
+      }
+    }
+    :almanac(selected) => {
+      app.page = if key is :char('t') | :escape | :enter {
+        :forest
+      } else {
+        :almanac(moved(selected, key, app.game.forest.trees.size - 1))
+      }
+    }
+    :young(scroll) => {
+      app.page = if key is :char('y') | :escape | :enter {
+        :forest
+      } else {
+        :young(moved(scroll, key, young_page.last_scroll(app.game)))
+      }
+    }
+    :years(years, scroll) => {
+      app.page = if key is :char('c') {
+        :forest
+      } else {
+        :years(years, moved(scroll, key, years_page.last_scroll(app.game, years)))
+      }
+    }
+  }
+}
+
+// Only Enter leaves a finished season, so that a key that's still held can't skip its result.
+fn press_in_forest(edit app: App, key: Key) {
+  if app.game.is_lost() {
+    if key is :char('n') { app = App.new(app.game.in_next_forest()) }
+  } else if app.game.is_celebrating() {
+    if key is :enter { app.game.end_celebration() }
+  } else if key is :char('?') {
+    app.page = :help(0)
+  } else if key is :char('t') {
+    app.page = :almanac(0)
+  } else if key is :char('y') {
+    app.page = :young(0)
+  } else if app.game.season.is_over() {
+    if key is :enter { app.pass_years() }
+  } else if action_for(key, app.game.season.bird.spot == nest) is some(action) {
+    if key is :char('f') { app.move_load(action) } else { app.act(action) }
+  }
+}
+
+// Moves up or down a list, and stops at its ends.
+fn moved(at: Size, key: Key, last: Size) -> Size {
+  match key {
+    :up | :char('k') => max(at - 1, 0)
+    :down | :char('j') => min(at + 1, last)
+    else => at
+  }
+}
