@@ -8,28 +8,32 @@ import ./season { Action }
 import ./years_page
 import ./young_page
 
-table action_for(key: Key, is_at_nest: Bool) -> Action? {
-  :up or :char('k')        | _     => :hop(:north)
-  :right or :char('l')     | _     => :hop(:east)
-  :down or :char('j')      | _     => :hop(:south)
-  :left or :char('h')      | _     => :hop(:west)
-  :char(' ') or :char('f') | true  => :pass
-  :char(' ') or :char('f') | false => :pick
-  :char('e')               | _     => :eat
-  :char('.')               | _     => :wait
-  _                        | _     => none
+// A load repeats its action for as long as it can.
+type Command = move(Action) | load(Action)
+
+table command_for(key: Key, is_at_nest: Bool) -> Command? {
+  :up or :char('k')    | _     => :move(:hop(:north))
+  :right or :char('l') | _     => :move(:hop(:east))
+  :down or :char('j')  | _     => :move(:hop(:south))
+  :left or :char('h')  | _     => :move(:hop(:west))
+  :char(' ')           | true  => :move(:pass)
+  :char(' ')           | false => :move(:pick)
+  :char('f')           | true  => :load(:pass)
+  :char('f')           | false => :load(:pick)
+  :char('e')           | _     => :move(:eat)
+  :char('.')           | _     => :move(:wait)
+  _                    | _     => none
 }
 
 // A key makes one move, moves a load, lets the years pass, ends the celebration or leaves the game
-// alone. Only a forest with no trees left can be replaced.
+// alone. Only a forest with no trees left can be replaced. The code also uses `command_for`, so
+// this says for itself that loads belong to `f`.
 pub spec fn is_fair_press(was: App, now: App, key: Key) -> Bool {
   identical(now.game, was.game)
-    or (action_for(key, was.game.season.bird.spot == nest) is some(action)
-      and if key is :char('f') {
-        rules.is_fair_load(was.game, now.game, action)
-      } else {
-        rules.is_fair_move(was.game, now.game, action)
-      })
+    or (command_for(key, was.game.season.bird.spot == nest) is some(command) and match command {
+      :move(action) => key is not :char('f') and rules.is_fair_move(was.game, now.game, action)
+      :load(action) => key is :char('f') and rules.is_fair_load(was.game, now.game, action)
+    })
     or (key is :enter
       and now.page is :years(years, _)
       and rules.is_fair_new_season(was.game, now.game, years.fates))
@@ -104,8 +108,11 @@ fn press_in_forest(edit app: App, key: Key) {
     app.page = :young(0)
   } else if app.game.season.is_over() {
     if key is :enter { app.pass_years() }
-  } else if action_for(key, app.game.season.bird.spot == nest) is some(action) {
-    if key is :char('f') { app.move_load(action) } else { app.act(action) }
+  } else if command_for(key, app.game.season.bird.spot == nest) is some(command) {
+    match command {
+      :move(action) => app.act(action)
+      :load(action) => app.move_load(action)
+    }
   }
 }
 
