@@ -9,14 +9,14 @@ pub const news_lines = 4
 
 pub data News { text: Text, times: Size = 1, is_urgent: Bool = false }
 
-pub type Page =
-  | forest
+// A page that covers the game until it's closed. With none open, the game's phase is shown.
+pub type Overlay =
   | help(Size)          // with which of its pages is open
   | years(Years, Size)  // with how far its list is scrolled
   | almanac(Size)       // with the position of the chosen tree
   | young(Size)         // with how far its list is scrolled
 
-pub data App { game: Game, page: Page = :forest, news: List<News> = [], warning: Text = "" }
+pub data App { game: Game, overlay: Overlay? = none, news: List<News> = [], warning: Text = "" }
 
 pub fn App.new(take game: Game) -> App { App { game } }
 
@@ -65,9 +65,10 @@ pub fn App.move_load(edit self, action: Action) {
 }
 
 pub fn App.pass_years(edit self) {
-  claim @page is :years(years, _) and rules.is_fair_new_season(old @game, @game, years.fates)
+  claim @overlay is some(:years(years, _))
+    and rules.is_fair_new_season(old @game, @game, years.fates)
 
-  @page = :years(@game.pass_years(), 0)
+  @overlay = :years(@game.pass_years(), 0)
   @news.clear()
   @tell("She seals herself into the trunk again, on three new eggs.")
 }

@@ -1,6 +1,7 @@
 // What each key does on each page.
 import extra/tui { Key }
-import ./app { App }
+import ./app { App, Overlay }
+import ./game { Game }
 import ./grid { nest }
 import ./help_page
 import ./rules
@@ -35,7 +36,7 @@ pub spec fn is_fair_press(was: App, now: App, key: Key) -> Bool {
       :load(action) => key is :char('f') and rules.is_fair_load(was.game, now.game, action)
     })
     or (key is :enter
-      and now.page is :years(years, _)
+      and now.overlay is some(:years(years, _))
       and rules.is_fair_new_season(was.game, now.game, years.fates))
     or (key is :enter and rules.only_ends_celebration(was.game, now.game))
     or (key is :char('n') and was.game.forest.trees.size == 0)
@@ -45,67 +46,42 @@ pub fn press(edit app: App, key: Key) {
   claim is_fair_press(old app, app, key)
 
   // The fates are shown only once, so the key that opens them isn't the one that closes them.
-  claim if old app.page is :years(years, _) {
+  claim if old app.overlay is some(:years(years, _)) {
     if key is :char('c') {
-      app.page is :forest
+      app.overlay is none
     } else {
-      app.page is :years(same, _) and same == years
+      app.overlay is some(:years(same, _)) and same == years
     }
   } else {
-    if app.page is :years(_, _) { key is :enter }
+    if app.overlay is some(:years(_, _)) { key is :enter }
   }
 
   // That's all that c does.
   claim if key is :char('c') {
-    identical(app, App { ..old app, page: app.page })
-      and (old app.page is :years(_, _) or app.page == old app.page)
+    identical(app, App { ..old app, overlay: app.overlay })
+      and (old app.overlay is some(:years(_, _)) or app.overlay == old app.overlay)
   }
 
-  match app.page {
-    :forest => press_in_forest(edit app, key)
-    :help(page) => {
-      app.page = if key is :char('?') | :escape | :enter {
-        :forest
-      } else {
-        :help(moved(page, key, help_page.last_page))
-      }
-    }
-    :almanac(selected) => {
-      app.page = if key is :char('t') | :escape | :enter {
-        :forest
-      } else {
-        :almanac(moved(selected, key, app.game.forest.trees.size - 1))
-      }
-    }
-    :young(scroll) => {
-      app.page = if key is :char('y') | :escape | :enter {
-        :forest
-      } else {
-        :young(moved(scroll, key, young_page.last_scroll(app.game)))
-      }
-    }
-    :years(years, scroll) => {
-      app.page = if key is :char('c') {
-        :forest
-      } else {
-        :years(years, moved(scroll, key, years_page.last_scroll(app.game, years)))
-      }
-    }
+  if app.overlay is some(overlay) {
+    app.overlay = if closes(overlay, key) { none } else { scrolled(overlay, key, app.game) }
+    return
+  }
+
+  match app.game.phase() {
+    :season => press_in_season(edit app, key)
+    :celebration => if key is :enter { app.game.end_celebration() }
+    :ending => if key is :char('n') { app = App.new(app.game.in_next_forest()) }
   }
 }
 
 // Only Enter leaves a finished season, so that a key that's still held can't skip its result.
-fn press_in_forest(edit app: App, key: Key) {
-  if app.game.is_lost() {
-    if key is :char('n') { app = App.new(app.game.in_next_forest()) }
-  } else if app.game.is_celebrating() {
-    if key is :enter { app.game.end_celebration() }
-  } else if key is :char('?') {
-    app.page = :help(0)
+fn press_in_season(edit app: App, key: Key) {
+  if key is :char('?') {
+    app.overlay = :help(0)
   } else if key is :char('t') {
-    app.page = :almanac(0)
+    app.overlay = :almanac(0)
   } else if key is :char('y') {
-    app.page = :young(0)
+    app.overlay = :young(0)
   } else if app.game.season.is_over() {
     if key is :enter { app.pass_years() }
   } else if command_for(key, app.game.season.bird.spot == nest) is some(command) {
@@ -113,6 +89,24 @@ fn press_in_forest(edit app: App, key: Key) {
       :move(action) => app.act(action)
       :load(action) => app.move_load(action)
     }
+  }
+}
+
+fn closes(overlay: Overlay, key: Key) -> Bool {
+  match overlay {
+    :help(_) => key is :char('?') | :escape | :enter
+    :almanac(_) => key is :char('t') | :escape | :enter
+    :young(_) => key is :char('y') | :escape | :enter
+    :years(_, _) => key is :char('c')
+  }
+}
+
+fn scrolled(take overlay: Overlay, key: Key, game: Game) -> Overlay {
+  match overlay {
+    :help(page) => :help(moved(page, key, help_page.last_page))
+    :almanac(selected) => :almanac(moved(selected, key, game.forest.trees.size - 1))
+    :young(scroll) => :young(moved(scroll, key, young_page.last_scroll(game)))
+    :years(years, scroll) => :years(years, moved(scroll, key, years_page.last_scroll(game, years)))
   }
 }
 

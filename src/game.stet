@@ -82,6 +82,13 @@ pub fn Game.is_lost(self) -> Bool { @forest.trees.is_empty() }
 
 pub fn Game.is_celebrating(self) -> Bool { @goal_season is not none and not @has_celebrated }
 
+// A season's phase lasts until the years pass, so it includes the season's result.
+pub type Phase = season | celebration | ending
+
+pub fn Game.phase(self) -> Phase {
+  if @is_lost() { :ending } else if @is_celebrating() { :celebration } else { :season }
+}
+
 pub fn Game.end_celebration(edit self) {
   require @is_celebrating()
   claim rules.only_ends_celebration(old self, self)

@@ -175,7 +175,7 @@ fn run(options: Options) -> ui.Ending {
   folder = io.Folder.open_or_create(save_folder(options))
   _lock = lock(folder)
   var state = open_game(folder, options.forest)
-  if state.app.game.is_untouched() { state.app.page = :help(0) }
+  if state.app.game.is_untouched() { state.app.overlay = :help(0) }
   (ending, received) = terminal.full_screen(time_to_stop, screen => with ScreenIo = screen.io() {
     palette = ScreenIo.palette()
     ui.run(

@@ -249,7 +249,7 @@ test "the game is saved however it ends, and goes on from there" {
 // Returns what was typed, and the game that those keys leave on the screen in a new forest 1.
 fn keys_and_game(choices: [u8]) -> (Text, Game) {
   typed = choices.first_items(20).map(choice => chosen_key(choice).1).join("")
-  var app = App { game: Game.new(1), page: :help(0) }
+  var app = App { game: Game.new(1), overlay: :help(0) }
   _ = render(edit app, typed)
   (typed, app.game)
 }

@@ -1,7 +1,7 @@
 // The map's colors, on a terminal with 16 and on one with 256.
 import colors { ColorSupport }
 import extra/tui { Color, Style }
-import ./app { App, Page }
+import ./app { App, Overlay }
 import ./game { Game }
 import ./grid { Spot, nest }
 import ./player
@@ -41,8 +41,9 @@ test "with 16 colors or 256, every mark shows, and no two kinds of ground look a
   set_time_limit(120s)
   game = player.game_after(number, seasons: 0, moves: moves)
   palette = each(ColorSupport.ansi16, ColorSupport.ansi256)
-  for page in [Page.forest, Page.almanac(0), Page.help(0)] {
-    for cell in render_cells(App { game, page }, palette).join([]) {
+  overlays: List<Overlay?> = [none, :almanac(0), :help(0)]
+  for overlay in overlays {
+    for cell in render_cells(App { game, overlay }, palette).join([]) {
       as_dulled = Style { ..cell.style, background: dulled(cell.style.background) }
       expect cell.is_visible() and Cell { ..cell, style: as_dulled }.is_visible()
     }
@@ -71,8 +72,10 @@ test "the help shows each step of light as the map does" {
   gaps = [place(-6, -7), place(0, 2), place(-2, 0), place(-3, 0)]
   expect gaps.map(spot => game.forest.canopy.light(spot)) == [2, 3, 6, 7]
 
-  (steps, help) =
-    (gaps.map(spot => cells_at(screen, spot)), render_cells(App { game, page: :help(0) }, palette))
+  (steps, help) = (
+    gaps.map(spot => cells_at(screen, spot)),
+    render_cells(App { game, overlay: :help(0) }, palette),
+  )
   expect help[18][2..14] == steps.join([])
   expect screen_after("?").lines()[18].contains(" .  .  .  .  gaps, dark to bright")
 

@@ -40,16 +40,22 @@ fn ask_for_room(edit frame: Frame) {
 
 fn draw_centered(edit frame: Frame, app: App, palette: ColorSupport) {
   var screen = Frame.new((columns, rows))
-  match app.page {
-    :forest if app.game.is_lost() => ending_page.draw(edit screen, app.game)
-    :forest if app.game.is_celebrating() => goal_page.draw(edit screen, app.game)
-    :forest => season_page.draw(edit screen, app.game, app.news, palette)
-    :help(page) => help_page.draw(edit screen, page, palette)
-    :almanac(selected) => almanac.draw(edit screen, app.game, selected, palette)
-    :young(scroll) => young_page.draw(edit screen, app.game, scroll)
-    :years(years, scroll) => years_page.draw(edit screen, app.game, years, scroll)
-  }
-
+  draw_page(edit screen, app, palette)
   if not app.warning.is_empty() { screen.put(0, 0, app.warning.pad_end(columns), paint.alarm) }
   frame.put_frame((frame.columns - columns) / 2, (frame.rows - rows) / 2, screen)
+}
+
+fn draw_page(edit frame: Frame, app: App, palette: ColorSupport) {
+  game = app.game
+  match app.overlay {
+    some(:help(page)) => help_page.draw(edit frame, page, palette)
+    some(:almanac(selected)) => almanac.draw(edit frame, game, selected, palette)
+    some(:young(scroll)) => young_page.draw(edit frame, game, scroll)
+    some(:years(years, scroll)) => years_page.draw(edit frame, game, years, scroll)
+    none => match game.phase() {
+      :season => season_page.draw(edit frame, game, app.news, palette)
+      :celebration => goal_page.draw(edit frame, game)
+      :ending => ending_page.draw(edit frame, game)
+    }
+  }
 }
