@@ -33,7 +33,7 @@ A key does at most one thing to the game. It makes one move, picks or passes a l
 
 Of the keys that reach a page, only Enter opens the list of seeds' fates, only `c` closes it, and `c` does nothing else.
 
-A move is a hop, a pick, a pass through the slit, a meal or a wait. Each keeps these rules, which are written out in src/rules.stet:
+A move is a hop, a pick, a pass through the slit, a meal or a wait. Each keeps these rules, which are written out in src/move_rules.stet:
 - A move is refused just when it can't be made, and then the game doesn't change. Only a hop moves him, and by one spot.
 - A move takes one turn. A hop with no strength takes two, and isn't made if the season ends on the first. Once the season has ended, the clock runs on only while he roosts until his last seed falls.
 - Whether he eats or feeds the family, the fruit that comes up is the latest pick still in his throat. A gift from the fledglings counts as the first pick.

@@ -1,7 +1,9 @@
 // The state of the interface, and what the player can do to it.
 import ./forest { Years }
 import ./game { Game }
-import ./rules
+import ./load_rules
+import ./move_rules
+import ./new_season_rules
 import ./season { Action, Event }
 import ./words
 
@@ -43,7 +45,7 @@ fn App.tell(edit self, text: Str) {
 }
 
 pub fn App.act(edit self, action: Action) {
-  claim rules.is_fair_move(old @game, @game, action)
+  claim move_rules.is_fair_move(old @game, @game, action)
 
   events = @game.act(action) catch refusal { return @tell(refusal.message) }
   @add_events(events)
@@ -54,7 +56,7 @@ pub fn App.act(edit self, action: Action) {
 // turns, so all their lines are kept, even if there are more than usual.
 pub fn App.move_load(edit self, action: Action) {
   require action is :pick | :pass
-  claim rules.is_fair_load(old @game, @game, action)
+  claim load_rules.is_fair_load(old @game, @game, action)
 
   events = @game.move_load(action) catch refusal { return @tell(refusal.message) }
   others = events.filter(event => event is not :picked(_) | :passed(_))
@@ -66,7 +68,7 @@ pub fn App.move_load(edit self, action: Action) {
 
 pub fn App.pass_years(edit self) {
   claim @overlay is some(:years(years, _))
-    and rules.is_fair_new_season(old @game, @game, years.fates)
+    and new_season_rules.is_fair_new_season(old @game, @game, years.fates)
 
   @overlay = :years(@game.pass_years(), 0)
   @news.clear()

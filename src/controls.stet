@@ -4,7 +4,9 @@ import ./app { App, Overlay }
 import ./game { Game }
 import ./grid { nest }
 import ./help_page
-import ./rules
+import ./load_rules
+import ./move_rules
+import ./new_season_rules
 import ./season { Action }
 import ./years_page
 import ./young_page
@@ -32,13 +34,13 @@ table command_for(key: Key, is_at_nest: Bool) -> Command? {
 pub spec fn is_fair_press(was: App, now: App, key: Key) -> Bool {
   identical(now.game, was.game)
     or (command_for(key, was.game.season.bird.spot == nest) is some(command) and match command {
-      :move(action) => key is not :char('f') and rules.is_fair_move(was.game, now.game, action)
-      :load(action) => key is :char('f') and rules.is_fair_load(was.game, now.game, action)
+      :move(action) => key is not :char('f') and move_rules.is_fair_move(was.game, now.game, action)
+      :load(action) => key is :char('f') and load_rules.is_fair_load(was.game, now.game, action)
     })
     or (key is :enter
       and now.overlay is some(:years(years, _))
-      and rules.is_fair_new_season(was.game, now.game, years.fates))
-    or (key is :enter and rules.only_ends_celebration(was.game, now.game))
+      and new_season_rules.is_fair_new_season(was.game, now.game, years.fates))
+    or (key is :enter and new_season_rules.only_ends_celebration(was.game, now.game))
     or (key is :char('n') and was.game.forest.trees.size == 0)
 }
 

@@ -5,6 +5,7 @@ import ./canopy { Canopy }
 import ./grid { Spot, nest }
 import ./home_rules
 import ./hornbill { Seed }
+import ./seedling_rules { are_fair, seedlings, suits, years_are_fair }
 import ./species { Species }
 import ./young { Change, Home }
 
@@ -144,26 +145,6 @@ pub fn Forest.prospect(self, species: Species, spot: Spot) -> Prospect {
 // What a seed met on the ground, and the tree that it became, if any.
 pub data Fate { seed: Seed, light: Size, crowding: Int, tree: Tree? }
 
-// The rule for seedlings, written apart from the code that applies it.
-spec fn suits(gaps: Set<Spot>, trees: [Tree], seed: Seed) -> Bool {
-  spot = seed.spot
-  light = gaps.count(gap => -1 <= gap.x - spot.x <= 1 and -1 <= gap.y - spot.y <= 1)
-  crowding = trees.sum(tree => {
-    match (tree.spot.x - spot.x).abs() + (tree.spot.y - spot.y).abs() {
-      0 => 3
-      1 => 2
-      2 => 1
-      else => 0
-    }
-  })
-
-  gaps.has(spot) and match seed.fruit.species {
-    :fig => light >= 3 and crowding <= 2
-    :laurel => light >= 5 and crowding <= 1
-    :nutmeg => light >= 7 and crowding == 0
-  }
-}
-
 fn Forest.seedling(self, seed: Seed, id: TreeId, ripens_on: Size) -> Tree {
   Tree {
     id,
@@ -221,29 +202,6 @@ pub fn Forest.would_be_vacant(self, seed: Seed) -> Bool {
 
 // What happened between two seasons.
 pub data Years { fates: List<Fate>, fallen: List<Tree> }
-
-spec fn seedlings(fates: [Fate]) -> [Tree] { fates.filter_map(fate => fate.tree) }
-
-// Each seed grew just if its spot suited it, counting the seedlings of the seeds before it.
-spec fn are_fair(fates: [Fate], gaps: Set<Spot>, trees: [Tree]) -> Bool {
-  last = fates.last() else return true
-  earlier = fates[..fates.size - 1]
-  are_fair(earlier, gaps, trees)
-    and (last.tree is not none) == suits(gaps, trees + seedlings(earlier), last.seed)
-}
-
-// Every seed is judged once. The trees that stand afterward are just the old ones with seasons
-// left, and one for each seed that grew. The rest are remembered as fallen.
-pub spec fn years_are_fair(was: Forest, now: Forest, seeds: [Seed], fates: [Fate]) -> Bool {
-  fates.map(fate => fate.seed) == seeds
-    and are_fair(fates, was.canopy.gaps, was.trees)
-    and (every fate in fates {
-      if fate.tree is some(tree) { tree.origin == :sown(was.season, fate.seed) }
-    })
-    and now.trees == was.trees.filter(tree => tree.last_season > was.season) + seedlings(fates)
-    and now.fallen == was.fallen + was.trees.filter(tree => tree.last_season <= was.season)
-    and now.season == was.season + 1
-}
 
 // Seeds are judged in the order that they fell, against the forest as he last saw it. So seedlings
 // crowd each other but cast no shade, and a later storm can't rescue one.

@@ -4,7 +4,9 @@ import random
 import ./forest { Forest, Prospect, Years }
 import ./home_rules
 import ./hornbill { Seed }
-import ./rules
+import ./load_rules
+import ./move_rules
+import ./new_season_rules
 import ./season { Action, Event, Season }
 import ./young { Change }
 
@@ -42,8 +44,8 @@ pub fn Game.new(number: u64) -> Game {
 pub fn Game.in_next_forest(self) -> Game { Game.new(@number +% 1) }
 
 pub fn Game.act(edit self, action: Action) -> List<Event> {
-  claim succeeds == rules.is_possible(old @season, old @forest, action)
-  claim rules.is_fair_move(old self, self, action)
+  claim succeeds == move_rules.is_possible(old @season, old @forest, action)
+  claim move_rules.is_fair_move(old self, self, action)
 
   @season.act(@forest, action)
 }
@@ -52,19 +54,19 @@ pub fn Game.act(edit self, action: Action) -> List<Event> {
 // is.
 pub fn Game.move_load(edit self, action: Action) -> List<Event> {
   require action is :pick | :pass
-  claim succeeds == rules.is_possible(old @season, old @forest, action)
-  claim rules.is_fair_load(old self, self, action)
+  claim succeeds == move_rules.is_possible(old @season, old @forest, action)
+  claim load_rules.is_fair_load(old self, self, action)
 
   var events = @act(action)
   loop {
-    invariant rules.are_fair_moves(
+    invariant load_rules.are_fair_moves(
       old self,
       self,
       action,
-      rules.fruits_moved(old @season, @season, action),
+      load_rules.fruits_moved(old @season, @season, action),
     )
-    invariant rules.takes_a_turn_a_fruit(old @season, @season, action)
-    invariant rules.only_fruit_moves(old self, self)
+    invariant load_rules.takes_a_turn_a_fruit(old @season, @season, action)
+    invariant load_rules.only_fruit_moves(old self, self)
 
     more = @act(action) catch _ { return events }
     events.append(more)
@@ -91,7 +93,7 @@ pub fn Game.phase(self) -> Phase {
 
 pub fn Game.end_celebration(edit self) {
   require @is_celebrating()
-  claim rules.only_ends_celebration(old self, self)
+  claim new_season_rules.only_ends_celebration(old self, self)
 
   @has_celebrated = true
 }
@@ -119,7 +121,7 @@ pub fn Game.pass_years(edit self) -> Years {
   claim result.fates.map(fate => fate.seed) == old @season.bird.dropped
   claim @season.bird.dropped.is_empty()
 
-  claim rules.is_fair_new_season(old self, self, result.fates)
+  claim new_season_rules.is_fair_new_season(old self, self, result.fates)
 
   (ended, earlier) = (@forest.season, @fledged_earlier)
   @fledged_earlier = @fledged()

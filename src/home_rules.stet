@@ -1,6 +1,6 @@
 // Where the young may live, and how they choose. `trees` are those that stand after the years pass.
 //
-// Like rules.stet, this is only for claims, and shares no helpers with the code that it judges.
+// Like move_rules.stet, this is only for claims, and shares no helpers with the code it judges.
 import ./forest { Tree }
 import ./species { Species }
 import ./young { Change, Home }

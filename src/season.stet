@@ -5,7 +5,7 @@ import ./forest { Forest, Tree, TreeId }
 import ./grid { Direction, Spot, nest }
 import ./hornbill { Fruit, Hornbill, Seed, meals }
 import ./monkeys { Troop }
-import ./rules
+import ./move_rules
 import ./species { Species }
 
 pub const length = 200
@@ -74,17 +74,17 @@ pub fn Season.fruit_at(self, spot: Spot) -> Size { @crops.get(spot) else 0 }
 pub fn Season.can_see(self, spot: Spot) -> Bool { @bird.spot.hops_to(spot) <= sight }
 
 pub fn Season.act(edit self, forest: Forest, action: Action) -> List<Event> {
-  claim succeeds == rules.is_possible(old self, forest, action)
+  claim succeeds == move_rules.is_possible(old self, forest, action)
   claim if fails { identical(self, old self) }
-  claim if succeeds { rules.throat_is_a_stack(old self, self, forest, action) }
-  claim if succeeds { rules.fruit_goes_one_way(old self, self, action) }
-  claim if succeeds { rules.crops_only_shrink(old self, self, forest, action) }
-  claim if succeeds { rules.he_moves_as_told(old self, self, action) }
-  claim if succeeds { rules.the_clock_keeps_time(old self, self, action) }
-  claim if succeeds { rules.seeds_fall_on_time(self) }
-  claim if succeeds { rules.seeds_land_under_him(old self, self, action) }
-  claim if succeeds { rules.food_adds_up(old self, self, action) }
-  claim if succeeds { rules.only_hunger_kills(old self, self, action) }
+  claim if succeeds { move_rules.throat_is_a_stack(old self, self, forest, action) }
+  claim if succeeds { move_rules.fruit_goes_one_way(old self, self, action) }
+  claim if succeeds { move_rules.crops_only_shrink(old self, self, forest, action) }
+  claim if succeeds { move_rules.he_moves_as_told(old self, self, action) }
+  claim if succeeds { move_rules.the_clock_keeps_time(old self, self, action) }
+  claim if succeeds { move_rules.seeds_fall_on_time(self) }
+  claim if succeeds { move_rules.seeds_land_under_him(old self, self, action) }
+  claim if succeeds { move_rules.food_adds_up(old self, self, action) }
+  claim if succeeds { move_rules.only_hunger_kills(old self, self, action) }
 
   // Whatever those say, no chick starves while there's food in the nest.
   claim if old @family.food > 0 { @family.brood == old @family.brood }
@@ -154,7 +154,7 @@ fn Season.end_turn(edit self, forest: Forest, edit events: List<Event>) {
     @bird.turn == old @bird.turn + 1
   }
 
-  claim @bird.turn == old @bird.turn + 1 or rules.seed_just_fell(self)
+  claim @bird.turn == old @bird.turn + 1 or move_rules.seed_just_fell(self)
   claim @bird.dropped.starts_with(old @bird.dropped)
   claim every at in (old @bird.dropped).size..@bird.dropped.size {
     @bird.dropped[at].spot == @bird.spot
@@ -163,7 +163,7 @@ fn Season.end_turn(edit self, forest: Forest, edit events: List<Event>) {
 
   claim every spot: Spot {
     @fruit_at(spot) <= (old self).fruit_at(spot)
-      or rules.ripens_between(forest, spot, old @bird.turn, @bird.turn)
+      or move_rules.ripens_between(forest, spot, old @bird.turn, @bird.turn)
   }
 
   before = @family
@@ -189,10 +189,10 @@ fn Season.end_turn(edit self, forest: Forest, edit events: List<Event>) {
       invariant old @bird.turn < @bird.turn <= old @bird.turn + hornbill.gut_turns
       invariant @bird.turn == old @bird.turn + 1
         or not @bird.gut.is_empty()
-        or rules.seed_just_fell(self)
+        or move_rules.seed_just_fell(self)
       invariant every spot: Spot {
         @fruit_at(spot) <= (old self).fruit_at(spot)
-          or rules.ripens_between(forest, spot, old @bird.turn, @bird.turn)
+          or move_rules.ripens_between(forest, spot, old @bird.turn, @bird.turn)
       }
 
       invariant @bird.dropped.starts_with(old @bird.dropped)
@@ -212,7 +212,7 @@ fn Season.end_turn(edit self, forest: Forest, edit events: List<Event>) {
 fn Season.ripen(edit self, forest: Forest) {
   claim every spot: Spot {
     @fruit_at(spot) <= (old self).fruit_at(spot)
-      or rules.ripens_between(forest, spot, @bird.turn - 1, @bird.turn)
+      or move_rules.ripens_between(forest, spot, @bird.turn - 1, @bird.turn)
   }
 
   for tree in forest.trees {

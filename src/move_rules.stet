@@ -1,20 +1,20 @@
-// What one action may do to a season. `was` is the season before it, and `now` is the season after.
+// What one move may do to a season. `was` is the season before it, and `now` is the season after.
 //
 // This is only for claims. It spells out the game's numbers and shares no helpers with the code
 // that it judges, so that one slip can't change both.
-import ./forest { Fate, Forest, Tree, years_are_fair }
+import ./forest { Forest }
 import ./game { Game }
 import ./grid { Direction, Spot }
-import ./home_rules
 import ./hornbill { Fruit, Meal, meals }
 import ./season { Action, Season }
-import ./species { Species }
 
 spec fn one_if(condition: Bool) -> Int {
   if condition { 1 } else { 0 }
 }
 
-spec fn has_ended(season: Season) -> Bool { season.bird.turn >= 200 or season.family.brood == 0 }
+pub spec fn has_ended(season: Season) -> Bool {
+  season.bird.turn >= 200 or season.family.brood == 0
+}
 
 spec fn hanging(season: Season, spot: Spot) -> Int { season.crops.get(spot) else 0 }
 
@@ -207,105 +207,8 @@ pub spec fn is_fair_move(earlier: Game, later: Game, action: Action) -> Bool {
     and only_hunger_kills(was, now, action)
 }
 
-// `count` moves in a row, each of which could be made and keeps all those rules.
-pub spec fn are_fair_moves(earlier: Game, later: Game, action: Action, count: Int) -> Bool {
-  if count <= 0 { return identical(later, earlier) }
-  any before_last: Game {
-    are_fair_moves(earlier, before_last, action, count - 1)
-      and is_possible(before_last.season, before_last.forest, action)
-      and is_fair_move(before_last, later, action)
-  }
-}
-
-pub spec fn fruits_moved(was: Season, now: Season, action: Action) -> Int {
-  gained = now.bird.throat.size - was.bird.throat.size
-  if action is :pick { gained } else { -gained }
-}
-
-// The clock shows a later turn only if the season has ended, and he has roosted until his last seed
-// fell.
-pub spec fn takes_a_turn_a_fruit(was: Season, now: Season, action: Action) -> Bool {
-  played = was.bird.turn + fruits_moved(was, now, action)
-  now.bird.turn == played
-    or (now.bird.turn > played and (played >= 200 or now.family.brood == 0) and seed_just_fell(now))
-}
-
-// He hasn't hopped or eaten, and the years haven't passed.
-pub spec fn only_fruit_moves(earlier: Game, later: Game) -> Bool {
-  (was, now) = (earlier.season.bird, later.season.bird)
-  now.spot == was.spot
-    and meals(now.dropped, now.gut) == meals(was.dropped, was.gut)
-    and identical(later.forest, earlier.forest)
-}
-
-// A load is one pick or one pass for each of its fruits, and ends just when no more can be made.
-pub spec fn is_fair_load(earlier: Game, later: Game, action: Action) -> Bool {
-  (was, now) = (earlier.season, later.season)
-  action is :pick | :pass
-    and are_fair_moves(earlier, later, action, fruits_moved(was, now, action))
-    and not is_possible(now, later.forest, action)
-    and takes_a_turn_a_fruit(was, now, action)
-    and only_fruit_moves(earlier, later)
-}
-
-// He begins with one gift, of the poorest kind that has no tree, just if a chick has fledged and
-// some tree stands. Otherwise his throat is empty.
-spec fn gift_is_fair(fledged: Int, trees: [Tree], throat: [Fruit]) -> Bool {
-  has_fig = any tree in trees { tree.species == :fig }
-  has_laurel = any tree in trees { tree.species == :laurel }
-  has_nutmeg = any tree in trees { tree.species == :nutmeg }
-  if fledged == 0 or trees.size == 0 or (has_fig and has_laurel and has_nutmeg) {
-    return throat.size == 0
-  }
-
-  species: Species = if not has_fig { :fig } else if not has_laurel { :laurel } else { :nutmeg }
-  throat == [Fruit { number: 1, species, tree: none }]
-}
-
-spec fn the_young_settle(earlier: Game, later: Game) -> Bool {
-  (was, now, trees) = (earlier.forest.homes, later.forest.homes, later.forest.trees)
-  (before, fledged) = (earlier.fledged_earlier, later.fledged_earlier)
-  fledged == before + earlier.season.family.brood
-    and home_rules.settling_is_fair(was, now, later.changes, trees, before, fledged)
-    and home_rules.all_are_accounted_for(was, now, later.changes, before, fledged)
-}
-
-// The goal is reached the first time that there are four homes, and its season never changes.
-spec fn the_goal_is_kept(earlier: Game, later: Game) -> Bool {
-  later.has_celebrated == earlier.has_celebrated
-    and if earlier.goal_season is none and later.forest.homes.size >= 4 {
-      later.goal_season == earlier.forest.season
-    } else {
-      later.goal_season == earlier.goal_season
-    }
-}
-
-// The years pass only once every meal's seed is on the ground, and the next season starts afresh.
-pub spec fn is_fair_new_season(earlier: Game, later: Game, fates: [Fate]) -> Bool {
-  (was, now) = (earlier.season.bird, later.season.bird)
-  has_ended(earlier.season)
-    and was.gut.size == 0
-    and years_are_fair(earlier.forest, later.forest, was.dropped, fates)
-    and later.number == earlier.number
-    and now.turn == 0
-    and now.picked == now.throat.size
-    and the_young_settle(earlier, later)
-    and the_goal_is_kept(earlier, later)
-    and gift_is_fair(earlier.season.family.brood, later.forest.trees, now.throat)
-}
-
-spec fn keeps_the_young(earlier: Game, later: Game) -> Bool {
+pub spec fn keeps_the_young(earlier: Game, later: Game) -> Bool {
   later.fledged_earlier == earlier.fledged_earlier
     and later.changes == earlier.changes
     and later.goal_season == earlier.goal_season
-}
-
-pub spec fn only_ends_celebration(earlier: Game, later: Game) -> Bool {
-  earlier.goal_season is not none
-    and not earlier.has_celebrated
-    and later.has_celebrated
-    and later.number == earlier.number
-    and identical(later.forest, earlier.forest)
-    and identical(later.season, earlier.season)
-    and keeps_the_young(earlier, later)
 }
