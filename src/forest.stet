@@ -207,17 +207,8 @@ pub data Years { fates: List<Fate>, fallen: List<Tree> }
 // crowd each other but cast no shade, and a later storm can't rescue one.
 pub fn Forest.pass_years(edit self, seeds: [Seed], edit rng: Rng) -> Years {
   claim years_are_fair(old self, self, seeds, result.fates)
-  claim @season == old @season + 1
 
-  claim result.fates.map(fate => fate.seed) == seeds
-  claim are_fair(result.fates, old @canopy.gaps, old @trees)
-  claim every fate in result.fates {
-    if fate.tree is some(tree) {
-      @trees.has(tree) and tree.origin == :sown(old @season, fate.seed)
-    }
-  }
-
-  // No tree comes from anywhere else.
+  // That implies this, which states the harm without it: no tree comes from nowhere.
   claim every tree in @trees {
     (old @trees).has(tree) or any seed in seeds { tree.origin == :sown(old @season, seed) }
   }

@@ -110,18 +110,16 @@ pub fn Game.prospect_of(self, seed: Seed) -> Prospect {
 
 pub fn Game.pass_years(edit self) -> Years {
   require @season.is_over()
+  claim new_season_rules.is_fair_new_season(old self, self, result.fates)
 
-  // Every new tree is from a seed that he dropped in the season just ended.
+  // That implies these two, which state the harms without it. Every new tree is from a seed that he
+  // dropped in the season just ended, and no seed is carried over to grow a second time.
   claim every tree in @forest.trees {
     (old @forest.trees).has(tree)
       or any seed in old @season.bird.dropped { tree.origin == :sown(old @forest.season, seed) }
   }
 
-  // Each of those seeds is judged once, and none is carried into the next season.
-  claim result.fates.map(fate => fate.seed) == old @season.bird.dropped
   claim @season.bird.dropped.is_empty()
-
-  claim new_season_rules.is_fair_new_season(old self, self, result.fates)
 
   (ended, earlier) = (@forest.season, @fledged_earlier)
   @fledged_earlier = @fledged()
