@@ -142,8 +142,8 @@ pub fn Forest.prospect(self, species: Species, spot: Spot) -> Prospect {
   if @crowding(spot) > species.max_crowding { :crowded } else { :suitable }
 }
 
-// What a seed met on the ground, and the tree that it became, if any.
-pub data Fate { seed: Seed, light: Size, crowding: Int, tree: Tree? }
+// What a seed met on the ground, how it was judged, and the tree that it became, if any.
+pub data Fate { seed: Seed, light: Size, crowding: Int, prospect: Prospect, tree: Tree? }
 
 fn Forest.seedling(self, seed: Seed, id: TreeId, ripens_on: Size) -> Tree {
   Tree {
@@ -170,8 +170,9 @@ fn Forest.sow(edit self, seed: Seed, edit rng: Rng) -> Fate {
   claim identical(@canopy, old @canopy)
 
   (species, spot) = (seed.fruit.species, seed.spot)
-  fate = Fate { seed, light: @canopy.light(spot), crowding: @crowding(spot), tree: none }
-  if @prospect(species, spot) is not :suitable { return fate }
+  prospect = @prospect(species, spot)
+  fate = Fate { seed, light: @canopy.light(spot), crowding: @crowding(spot), prospect, tree: none }
+  if prospect is not :suitable { return fate }
 
   @last_id += 1
   tree = @seedling(seed, @last_id, rng.below(species.cycle))

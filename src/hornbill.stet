@@ -142,12 +142,7 @@ pub fn Hornbill.end_turn(edit self) {
   proof due_meals_come_first(@gut, @turn)
   falling = @gut.filter(meal => meal.due_on() == @turn)
   @gut = @gut.filter(meal => meal.due_on() != @turn)
-  @dropped += falling.map(meal => Seed {
-    fruit: meal.fruit,
-    eaten_on: meal.eaten_on,
-    fell_on: @turn,
-    spot: @spot,
-  })
+  @dropped += falling.map(meal => meal.seed_at(@spot))
 
   prove meals(@dropped, []) == meals(old @dropped, []) + falling
 }

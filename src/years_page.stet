@@ -15,10 +15,11 @@ fn source(fruit: Fruit) -> Text {
 }
 
 fn outcome(fate: Fate) -> Text {
-  species = fate.seed.fruit.species
-  if fate.tree is some(tree) { return "grew into {words.tree_name(tree)}" }
-  if fate.light < species.min_light { return "withered: it needs light {species.min_light}" }
-  "choked by other trees"
+  match fate.prospect {
+    :suitable => "grew into {words.tree_name(fate.tree else panic("a suitable spot gives a tree"))}"
+    :too_dark => "withered: it needs light {fate.seed.fruit.species.min_light}"
+    :crowded => "choked by other trees"
+  }
 }
 
 // These lines come before the seeds, and scroll away with them.
