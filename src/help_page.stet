@@ -105,17 +105,19 @@ fn draw_species(edit frame: Frame, top: Int, palette: ColorSupport) {
 }
 
 fn draw_legend(edit frame: Frame, top: Int, palette: ColorSupport) {
+  seed = map.seed_mark(:fig)
+  (unknown, ripe) = (map.unknown_tree_mark(:fig), map.ripe_tree_mark(:fig, 7))
   entries: List<(List<Run>, Str)> = [
     ([map.bird], "you"),
     ([map.trunk], "the nest"),
-    ([Run { text: "oMo", style: map.monkey }], "monkeys, who can't cross gaps"),
-    ([Run { text: "Z ?", style: map.monkey }], "asleep in a tree (M if awake)"),
+    ([map.roaming_troop], "monkeys, who can't cross gaps"),
+    ([map.with_troop(unknown, is_asleep: true)], "asleep in a tree (M if awake)"),
     ([1, 3, 5, 7].map(light => map.gap_mark(palette, light)), "gaps, dark to bright"),
-    ([Run { text: " f ", style: paint.unripe(:fig) }], "a seed that you dropped"),
-    ([Run { text: "F ?", style: paint.unripe(:fig) }], "unknown: perch in it, or see it ripe"),
-    ([Run { text: "F12", style: paint.unripe(:fig) }], "ripens in 12 turns"),
-    ([Run { text: "F●7", style: paint.ripe(:fig) }], "7 ripe fruits (? if out of sight)"),
-    ([map.as_home(Run { text: "F●7", style: paint.ripe(:fig) })], "a small letter: a young's home"),
+    ([Run { ..seed, text: " {seed.text} " }], "a seed that you dropped"),
+    ([unknown], "unknown: perch in it, or see it ripe"),
+    ([map.unripe_tree_mark(:fig, 12)], "ripens in 12 turns"),
+    ([ripe], "7 ripe fruits (? if out of sight)"),
+    ([map.as_home(ripe)], "a small letter: a young's home"),
     ([map.seedbed_mark(palette, 7, has_star: false)], "your next seed would grow here"),
     ([map.seedbed_mark(palette, 7, has_star: true)], "and its tree could be a home"),
   ]

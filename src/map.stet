@@ -6,6 +6,7 @@ import ./game { Game }
 import ./grid { Spot, nest }
 import ./monkeys { Troop }
 import ./paint
+import ./species { Species }
 
 pub const bird = Run {
   text: `\@/`,
@@ -17,7 +18,8 @@ pub const trunk = Run {
   style: Style { color: :numbered(231), background: :numbered(88), bold: true },
 }
 
-pub const monkey = Style { color: paint.ink, background: :numbered(252), bold: true }
+const monkey = Style { color: paint.ink, background: :numbered(252), bold: true }
+pub const roaming_troop = Run { text: "oMo", style: monkey }
 
 const leaves = ["♣  ", " ♠ ", "  ♣", " ♣ ", "♠ ♣", " ♣♣", "♠  "]
 
@@ -55,6 +57,31 @@ pub fn seedbed_mark(palette: ColorSupport, light: Size, has_star: Bool) -> Run {
   }
 }
 
+// Unlike the other marks, this is one column wide.
+pub fn seed_mark(species: Species) -> Run {
+  Run { text: paint.letter(species).lower_ascii(), style: paint.unripe(species) }
+}
+
+pub fn unknown_tree_mark(species: Species) -> Run {
+  Run { text: "{paint.letter(species)} ?", style: paint.unripe(species) }
+}
+
+pub fn unripe_tree_mark(species: Species, turns_left: Size) -> Run {
+  Run { text: paint.letter(species) + "{turns_left}".pad_start(2), style: paint.unripe(species) }
+}
+
+// `fruit` is none if the tree is too far away for him to count it.
+pub fn ripe_tree_mark(species: Species, fruit: Size?) -> Run {
+  shown = if fruit is some(count) { "{count}" } else { "?" }
+  Run { text: "{paint.letter(species)}●{shown}", style: paint.ripe(species) }
+}
+
+// In a tree, a troop hides only the species.
+pub fn with_troop(tree_mark: Run, is_asleep: Bool) -> Run {
+  letter = if is_asleep { "Z" } else { "M" }
+  Run { text: letter + tree_mark.text[1..], style: monkey }
+}
+
 pub fn put(edit frame: Frame, spot: Spot, run: Run) {
   frame.put(spot.x * 3, spot.y + 1, run.text, run.style)
 }
@@ -74,27 +101,21 @@ pub fn crown(game: Game, tree: Tree) -> Run {
 
 // Shows only what he can see or has learned.
 fn fruit_mark(game: Game, tree: Tree) -> Run {
-  (season, letter) = (game.season, paint.letter(tree.species))
-  (ripe, unripe) = (paint.ripe(tree.species), paint.unripe(tree.species))
-  if not season.learned.has(tree.id) { return Run { text: "{letter} ?", style: unripe } }
+  season = game.season
+  if not season.learned.has(tree.id) { return unknown_tree_mark(tree.species) }
   if season.can_see(tree.spot) {
     fruit = season.fruit_at(tree.spot)
-    if fruit > 0 { return Run { text: "{letter}●{fruit}", style: ripe } }
+    if fruit > 0 { return ripe_tree_mark(tree.species, fruit) }
   } else if tree.is_ripe(season.turn()) {
-    return Run { text: "{letter}●?", style: ripe }
+    return ripe_tree_mark(tree.species, none)
   }
 
-  Run { text: letter + "{tree.turns_to_ripen(season.turn())}".pad_start(2), style: unripe }
+  unripe_tree_mark(tree.species, tree.turns_to_ripen(season.turn()))
 }
 
-// In a tree, a troop hides only the species.
 fn troop_mark(game: Game, troop: Troop) -> Run {
-  tree = game.forest.tree_at(troop.spot) else return Run { text: "oMo", style: monkey }
-  letter = if troop.nap_left > 0 { "Z" } else { "M" }
-  mark_if_home(game, tree.spot, Run {
-    text: letter + fruit_mark(game, tree).text[1..],
-    style: monkey,
-  })
+  tree = game.forest.tree_at(troop.spot) else return roaming_troop
+  mark_if_home(game, tree.spot, with_troop(fruit_mark(game, tree), is_asleep: troop.nap_left > 0))
 }
 
 fn ground(game: Game, spot: Spot, palette: ColorSupport) -> Run {
@@ -120,13 +141,7 @@ pub fn draw(edit frame: Frame, game: Game, palette: ColorSupport) {
   for spot in grid.all_spots() { put(edit frame, spot, ground(game, spot, palette)) }
   draw_seedbeds(edit frame, game, palette)
   for seed in game.season.bird.dropped {
-    species = seed.fruit.species
-    frame.put(
-      seed.spot.x * 3 + 1,
-      seed.spot.y + 1,
-      paint.letter(species).lower_ascii(),
-      paint.unripe(species),
-    )
+    frame.put_row(seed.spot.x * 3 + 1, seed.spot.y + 1, [seed_mark(seed.fruit.species)])
   }
 
   for tree in game.forest.trees { put(edit frame, tree.spot, crown(game, tree)) }

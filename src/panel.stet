@@ -3,6 +3,7 @@ import extra/tui { Frame, Style }
 import ./family
 import ./game { Game }
 import ./hornbill { Hornbill }
+import ./map
 import ./paint
 import ./season { Season }
 import ./words
@@ -60,8 +61,7 @@ fn draw_gut(edit frame: Frame, bird: Hornbill) {
   frame.put(left, 13, "SEEDS INSIDE", paint.strong)
   shown = bird.gut.first_items(3)
   for at, meal in shown {
-    species = meal.fruit.species
-    frame.put(left, 14 + at, paint.letter(species).lower_ascii(), paint.unripe(species))
+    frame.put_row(left, 14 + at, [map.seed_mark(meal.fruit.species)])
     frame.put(left + 2, 14 + at, "falls in {words.turns(meal.due_on() - bird.turn)}", paint.plain)
   }
 

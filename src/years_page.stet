@@ -4,6 +4,7 @@ import ./forest { Fate, Years }
 import ./game { Game }
 import ./hornbill { Fruit }
 import ./layout
+import ./map
 import ./paint
 import ./words
 
@@ -53,12 +54,7 @@ pub fn draw(edit frame: Frame, game: Game, years: Years, scroll: Size) {
   for at, fate in years.fates[scroll - news_passed..].first_items(list_rows - news_shown.size) {
     (seed, row) = (fate.seed, 4 + news_shown.size + at)
     style = if fate.tree is none { paint.plain } else { paint.good }
-    frame.put(
-      2,
-      row,
-      paint.letter(seed.fruit.species).lower_ascii(),
-      paint.unripe(seed.fruit.species),
-    )
+    frame.put_row(2, row, [map.seed_mark(seed.fruit.species)])
     frame.put(4, row, source(seed.fruit), style)
     frame.put(16, row, "turn {seed.fell_on}", style)
     frame.put(26, row, words.bearing(seed.spot), style)
