@@ -1,4 +1,5 @@
 // The state of the interface, and what the player can do to it.
+import io
 import ./forest { Years }
 import ./game { Game }
 import ./load_rules
@@ -18,7 +19,13 @@ pub type Overlay =
   | almanac(Size)       // with the position of the chosen tree
   | young(Size)         // with how far its list is scrolled
 
-pub data App { game: Game, overlay: Overlay? = none, news: List<News> = [], warning: Text = "" }
+pub data App {
+  game: Game,
+  overlay: Overlay? = none,
+  news: List<News> = [],
+  // Why the latest try at saving failed, if it did.
+  save_error: io.Error? = none,
+}
 
 pub fn App.new(take game: Game) -> App { App { game } }
 

@@ -121,8 +121,9 @@ fn save_and_verify(folder: io.Folder, edit state: State) {
   save.verify(folder) catch _ {
     save.store(folder, state.app.game)
 
-    // The new file keeps the old one's permissions, so it may be no easier to read.
-    save.verify(folder)
+    // The new file keeps the old one's permissions, so it may be no easier to read. It was written
+    // whole, so if it's damaged already, something else has changed it.
+    save.verify(folder) catch save.Damaged(_) { fail folder.error(save.file_name, :changed) }
   }
 }
 
@@ -139,9 +140,9 @@ fn autosave(folder: io.Folder, edit state: State) {
   })
 
   if is_due or is_suspending {
-    // A warning stays until the file is known to be good.
-    must_verify = is_suspending or not state.app.warning.is_empty()
-    state.app.warning.clear()
+    // An error stays on the screen until the file is known to be good.
+    must_verify = is_suspending or state.app.save_error is not none
+    state.app.save_error = none
     {
       if must_verify {
         save_and_verify(folder, edit state)
@@ -149,7 +150,7 @@ fn autosave(folder: io.Folder, edit state: State) {
         save_changes(folder, edit state)
       }
     } catch e {
-      state.app.warning = "Not saved: {e}"
+      state.app.save_error = e
     }
   }
 }

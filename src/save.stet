@@ -4,7 +4,7 @@ import crc
 import io
 import ./game { Game }
 
-const file_name = "forest.save"
+pub const file_name = "forest.save"
 
 pub type Damaged {}
 
@@ -47,7 +47,7 @@ pub fn verify(folder: io.Folder) {
   claim never uses files except [files.read]
   claim succeeds == any io.Folder.read(_, _, _) returned contents { decode(contents) is not none }
 
-  if decode(folder.read(file_name)) is none { fail folder.error(file_name, :changed) }
+  if decode(folder.read(file_name)) is none { fail Damaged {} }
 }
 
 pub fn store(folder: io.Folder, game: Game) {

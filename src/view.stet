@@ -41,7 +41,10 @@ fn ask_for_room(edit frame: Frame) {
 fn draw_centered(edit frame: Frame, app: App, palette: ColorSupport) {
   var screen = Frame.new((columns, rows))
   draw_page(edit screen, app, palette)
-  if not app.warning.is_empty() { screen.put(0, 0, app.warning.pad_end(columns), paint.alarm) }
+  if app.save_error is some(error) {
+    screen.put(0, 0, "Not saved: {error}".pad_end(columns), paint.alarm)
+  }
+
   frame.put_frame((frame.columns - columns) / 2, (frame.rows - rows) / 2, screen)
 }
 
