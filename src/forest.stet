@@ -12,6 +12,10 @@ import ./young { Change, Home }
 const old_growth: [Species] = [:fig, :fig, :fig, :fig, :laurel, :laurel, :laurel, :nutmeg, :nutmeg]
 const old_growth_spacing = 4
 
+// Old growth stands at most this many hops from the nest. That always leaves room for the ninth
+// tree: 214 spots are 4 to 11 hops away, and each of the other eight trees rules out at most 25.
+const old_growth_reach = 11
+
 // A sown tree bears for this many seasons. Old growth has at most this many left.
 const bearing_seasons = 5
 
@@ -88,7 +92,7 @@ pub fn Forest.new(edit rng: Rng) -> Forest {
   rng.shuffle(edit spots)
   for at, species in old_growth {
     // The first fig is close and ripens at once, so that there's somewhere to begin.
-    reach = if at == 0 { old_growth_spacing } else { 11 }
+    reach = if at == 0 { old_growth_spacing } else { old_growth_reach }
     spot = spots.first_where(free => {
       old_growth_spacing <= free.hops_to(nest) <= reach
         and forest.trees.all(tree => tree.spot.hops_to(free) >= old_growth_spacing)

@@ -120,6 +120,9 @@ fn troop_mark(game: Game, troop: Troop) -> Run {
 
 fn ground(game: Game, spot: Spot, palette: ColorSupport) -> Run {
   if game.forest.canopy.is_gap(spot) { return gap_mark(palette, game.forest.canopy.light(spot)) }
+
+  // The leaf depends only on the spot, so it's the same on every turn. The numbers are an arbitrary
+  // hash, with squares and a product because a plain sum would line the leaves up in stripes.
   text =
     leaves[(spot.x * spot.x * 3 + spot.y * spot.y * 5 + spot.x * spot.y + spot.x) % leaves.size]
   Run { text, style: leaf_style(palette, game.season.can_see(spot)) }

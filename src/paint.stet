@@ -1,4 +1,5 @@
-// The colors that the screens share. Whatever a color says is also said by a character.
+// The colors that the pages share. A species has a letter as well as a hue. On the map, only color
+// shows a gap's light and how far he sees, so map.stet chooses those colors for each terminal.
 import extra/tui { Color, Style }
 import ./species { Species }
 

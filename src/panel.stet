@@ -1,6 +1,6 @@
 // The panel beside the map: the family, his own hunger, his throat and the seeds inside him.
 import extra/tui { Frame, Style }
-import ./family
+import ./family { hatching_turn, max_food, turns_to_starve }
 import ./game { Game }
 import ./hornbill { Hornbill }
 import ./map
@@ -20,24 +20,24 @@ fn draw_bar(edit frame: Frame, row: Int, amount: Size, full: Size) {
 }
 
 fn draw_family(edit frame: Frame, season: Season) {
-  (nest, turn) = (season.family, season.turn())
+  (family, turn) = (season.family, season.turn())
   frame.put(left, 1, "FAMILY", paint.strong)
-  if turn < family.hatching_turn {
-    frame.put(left + 8, 1, "() ".repeat(nest.brood), paint.plain)
+  if turn < hatching_turn {
+    frame.put(left + 8, 1, "() ".repeat(family.brood), paint.plain)
   } else {
-    frame.put(left + 8, 1, "(o> ".repeat(nest.brood), Style { color: :yellow })
+    frame.put(left + 8, 1, "(o> ".repeat(family.brood), Style { color: :yellow })
   }
 
-  draw_bar(edit frame, 2, nest.food, family.max_food)
+  draw_bar(edit frame, 2, family.food, max_food)
   if season.is_over() { return }
-  if nest.food == 0 {
-    frame.put(left, 3, "one starves in {family.turns_to_starve - nest.hungry_turns}!", paint.alarm)
+  if family.food == 0 {
+    frame.put(left, 3, "one starves in {turns_to_starve - family.hungry_turns}!", paint.alarm)
   } else {
-    frame.put(left, 3, "eating {nest.appetite(turn)} a turn", paint.faint)
+    frame.put(left, 3, "eating {family.appetite(turn)} a turn", paint.faint)
   }
 
-  milestone = if turn < family.hatching_turn {
-    "hatching in {family.hatching_turn - turn}"
+  milestone = if turn < hatching_turn {
+    "hatching in {hatching_turn - turn}"
   } else {
     "fledging in {season.turns_left()}"
   }
