@@ -21,10 +21,9 @@ None.
 These are the ones that neither SPEC.md nor README.md gives.
 
 ### A season
-- A season is 200 turns. The three eggs hatch on turn 40, and whichever chicks are alive at the end fledge. It ends early if no egg or chick is left.
 - The nest starts with 80 food and holds 200. The mother eats 1 a turn, and each hatched chick 1 more. She refuses a fruit that wouldn't fit, and it stays in his throat.
-- His throat holds 8 fruits, and any that are left at the end of a season are lost.
-- His strength starts at 60, which is its most, and drops by 1 a turn. A meal adds twice the fruit's food. He can eat when he's full, just to sow. With no strength he rests for a turn before each hop, but he never dies.
+- Any fruit that's still in his throat at the end of a season is lost.
+- His strength starts at 60, which is its most. A meal adds twice the fruit's food. He can eat when he's full, just to sow.
 - The turn on which he eats is the first of its seed's 12. A seed that's due while he rests before a hop falls where he rests.
 - `f` does what space would, again and again, until that can't be done. So he stops at a fruit that wouldn't fit in the nest, even if a smaller one lies under it, and doesn't wait for room. The season's end stops him, but no other news does. One line counts the fruits, or says what space would if he can't move any, and whatever else happened is told after it. News that needs more than four lines is all shown, and covers the foot of the map until he next tries a move, even one that's refused.
 
@@ -46,14 +45,14 @@ These are the ones that neither SPEC.md nor README.md gives.
 - The page of the young says whether each home would be fit next season, counting the seeds on the ground but not those inside him. A season's fledglings aren't on it until the years have passed.
 
 ### The screen
-- A larger window shows the same 80 by 24 screen in its middle. In a smaller one, only `q` works.
+- A larger window shows the same 80 by 24 screen in its middle.
 - A game in which no move has been made opens on the help.
 - The map shows one thing on each spot, so he or the nest can hide a troop, a troop can hide another, and a seed that won't grow can hide a `+` or a `*`. A home's letter is small and underlined, and so is that of a troop in it.
 - `*` replaces `+` where that seed's tree would be fit next season, and at least 5 hops from every home that would be kept, if no later seed fell. A home that this very seed would save counts as kept.
 - With 16 colors or 256, leaves within his sight look different from those beyond it, and gaps with light 1 to 2, 3 to 4, 5 to 6, and 7 or more each have their own background, which the help shows. With 16, those are blue, cyan, yellow and white, and leaves are on green in sight and on black beyond it.
 
 ### Saving
-- The game is saved within a second of its start and of each move, over whatever is in the file. Before Ctrl-Z suspends it, and on the way out, it's written if it has changed, or if its save is missing or no longer reads as a game. So quitting leaves alone a readable save that was copied in after the last move's.
+- A new game is saved within a second, even with no move made. Before Ctrl-Z suspends a game, and on the way out, it's written just if it has changed, or if its save is missing or no longer reads as a game. So quitting leaves alone a readable save that was copied in after the last move's.
 - If the game can't be saved, or can't be read once it has been written again, play goes on under a warning, and `q` gives up the unsaved moves with an error, without asking first.
 - A game stays with its folder, even if that's moved during play. A folder that's deleted during play isn't made again. The folder may be a link, but `forest.save` inside it may not.
 - `--forest` never replaces a saved game, and is refused if that's in another forest. Anything but a number from 0 to 18446744073709551615 is refused with exit status 2, before a folder is made.

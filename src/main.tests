@@ -68,6 +68,22 @@ test "q quits, and the terminal is put back" {
   expect Stdout.out.contains("Figs Through the Slit")
 }
 
+test "the first trip goes as README.md shows" {
+  run_as_written()
+  Env.arguments = ["--folder", "first-trip", "--forest", "7"]
+  (keys, turn, food, message) = each(
+    ("\r", 0, 80, "At the slit. Space passes her the top fruit."),
+    ("\rlllj", 4, 76, "In fig 1, with 9 ripe. Space picks one."),
+    ("\rllljf", 12, 68, "He tosses 8 fruits into his throat."),
+    ("\rllljfkhhh", 16, 64, "At the slit. Space passes her the top fruit."),
+    ("\rllljfkhhhf", 24, 128, "He passes 8 fruits through the slit."),
+  )
+
+  screen = screen_before_quitting(keys).text()
+  expect screen.contains("turn {turn} of") and screen.contains(message)
+  expect screen.lines()[2].trim_end().ends_with(" {food}")
+}
+
 test "Ctrl-C isn't a success" {
   run_as_written()
   Stdin.after(1s, "\x03")
